@@ -1,5 +1,7 @@
 // Paths inside a tree, as text such as "guide/intro.md". The top of the tree is "".
 
+pub data Move { from: Text, to: Text }
+
 pub fn parent(path: Str) -> Str {
   (folder, name) = path.cut_last('/')
   if name is none { "" } else { folder }
@@ -37,3 +39,15 @@ pub fn depth(path: Str) -> Int { path.count("/") + 1 }
 
 // Returns the last `count` names of a path, or all of it if it has fewer.
 pub fn ending(path: Str, count: Size) -> Text { path.split('/').list().last_items(count).join("/") }
+
+// Whether a path is this folder, or lies below it.
+pub fn is_within(path: Str, folder: Str) -> Bool {
+  folder.is_empty() or path == folder or path.starts_with("{folder}/")
+}
+
+// Returns the nearest folder above a path that passes the test, or else the top.
+pub fn nearest_folder(path: Str, is_wanted: fn(Str) -> Bool) -> Str {
+  var folder = parent(path)
+  while not folder.is_empty() and not is_wanted(folder) { folder = parent(folder) }
+  folder
+}

@@ -12,3 +12,8 @@ expect depth("a/b/c") == 3
 expect ending("a/b/c", 0) == ""
 expect ending("a/b/c", 2) == "b/c"
 expect ending("a/b/c", 4) == "a/b/c"
+
+expect is_within("a/b", "a") and is_within("a", "a") and is_within("a", "")
+expect not is_within("ab/c", "a")
+expect nearest_folder("a/b/c/d", folder => folder.size < 4) == "a/b"
+expect nearest_folder("a/b", _ => false) == ""

@@ -1,0 +1,111 @@
+// Generalizes from where single files went to where their folders went.
+import ./names { Move }
+import ./votes { Vote, majority }
+
+// A file of the old tree, and every file of the new tree that it lives on in.
+pub data Trail { from: Text, to: List<Text> }
+
+pub type FolderMoves {
+  // The moves that the move of no folder further up explains, parents first.
+  pub readonly rules: List<Move>,
+  destinations: Map<Text, Text>,
+  neighbors: Map<Text, List<Vote>>,
+}
+
+// Where the things that were directly in one folder went.
+type Children {
+  file_votes: List<Vote> = [],
+  moved_folders: List<Move> = [],
+  scattered_folders: Size = 0,
+}
+
+pub fn learn(trails: [Trail]) -> FolderMoves {
+  tree = children_by_folder(trails)
+  var moves = FolderMoves { rules: [], destinations: Map(), neighbors: Map() }
+  for folder in tree.keys().sorted() {
+    children = tree[folder]
+    var votes = children.votes(folder)
+
+    // A rule for the whole tree has to explain more than the rules that it would replace.
+    if folder.is_empty() { votes.push(:folder("")) }
+
+    inherited: Text = if folder.is_empty() { "" } else { moves.predict(folder) }
+    destination = majority(votes) else inherited
+    if destination != inherited { moves.rules.push(Move { from: folder, to: destination }) }
+    moves.destinations[folder] = destination
+    moves.neighbors[folder] = if not children.file_votes.is_empty() {
+      children.file_votes
+    } else if folder.is_empty() {
+      [:folder(destination)]  // The top is still there, however its subfolders scatter.
+    } else {
+      votes
+    }
+  }
+
+  moves
+}
+
+// Returns where the rules alone would put a path.
+pub fn FolderMoves.predict(self, path: Str) -> Text {
+  folder = names.nearest_folder(path, above => @destinations.has(above))
+  names.rebase(path, folder, @destinations[folder])
+}
+
+// Returns where the neighbors in an old folder went. They are its files, or its subfolders if none
+// of its files lives on. There are no votes if everything in it was dropped.
+pub fn FolderMoves.neighbors_in(self, folder: Str) -> [Vote] { @neighbors.get(folder) else [] }
+
+fn children_by_folder(trails: [Trail]) -> Map<Text, Children> {
+  var tree = Map<Text, Children>()
+  tree[""] = Children {}
+  for trail in trails {
+    vote = trail.vote() else continue
+    for folder in names.ancestors(trail.from) { _ = tree.get_or_insert(folder, Children {}) }
+    tree[names.parent(trail.from)].file_votes.push(vote)
+  }
+
+  // In this order, a folder comes after all that's in it.
+  for folder in tree.keys().sorted().reversed() {
+    if folder.is_empty() { continue }
+    destination = majority(tree[folder].votes(folder))
+    edit siblings = tree[names.parent(folder)]
+    match destination {
+      some(to) => siblings.moved_folders.push(Move { from: folder, to })
+      none => siblings.scattered_folders += 1
+    }
+  }
+
+  tree
+}
+
+// A file that was dropped went nowhere, and has no vote.
+fn Trail.vote(self) -> Vote? {
+  folder = names.parent(try @to.first())
+  if @to.all(path => names.parent(path) == folder) { :folder(folder) } else { :several }
+}
+
+// Each child has one vote however much it holds, since one more rule would explain it.
+fn Children.votes(self, folder: Str) -> List<Vote> {
+  var arrivals = Map<Vote, Int>()
+  for vote in @file_votes { arrivals.increment(vote) }
+  for move in @moved_folders { arrivals.increment(:folder(move.to)) }
+
+  var votes = copy @file_votes
+  for move in @moved_folders {
+    votes.push(
+      :folder(implied_parent(folder, move, has_joined_sibling: arrivals[:folder(move.to)] > 1))
+    )
+  }
+
+  votes.grow_by(@scattered_folders, :several)
+  votes
+}
+
+// Returns where `folder` seems to have gone, to judge by the move of one of its subfolders.
+fn implied_parent(folder: Str, move: Move, has_joined_sibling: Bool) -> Text {
+  if names.ending(move.from, 1) == names.ending(move.to, 1) { return names.parent(move.to) }
+
+  // The subfolder lost its name, so it was either renamed or emptied into another folder.
+  if names.is_within(move.to, folder) { return folder }
+  if has_joined_sibling { move.to } else { names.parent(move.to) }
+}
