@@ -1,0 +1,27 @@
+// Small manuals for tests.
+import ./fingerprints
+import ./manuals { Manual }
+
+// Each letter stands for a paragraph of twenty words that no other paragraph has.
+pub fn prose(letters: Str) -> Text {
+  var text = ""
+  for letter in letters.chars {
+    for word in 0..20 { text.add("p{Int(letter)}w{word} ") }
+  }
+
+  text
+}
+
+// Each word is a file and the letters of its paragraphs, as in "guide/intro=ABC".
+pub fn pages(files: Str) -> List<(Text, Text)> {
+  files.words().map(word => {
+    (path, some(letters)) = word.cut('=') else panic("a file has an =")
+    ("{path}", prose(letters))
+  })
+}
+
+pub fn manual(files: Str) -> Manual {
+  var made = Manual.new()
+  for (path, text) in pages(files) { made.add(path, fingerprints.of(text)) }
+  made
+}
