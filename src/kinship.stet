@@ -1,0 +1,160 @@
+// Finds where each old content lives on in the new version, going by contents alone.
+import parallel
+import ./fingerprints { Phrase }
+import ./manuals { Content, Manual }
+
+// Old files that were identical, and the new files that may be one of them. `remains` says where
+// the text went, for a member that's left without a successor.
+pub data Family { members: List<Text>, is_blank: Bool, successors: List<Text>, remains: Remains }
+
+pub type Remains = gone | split(parts: List<Text>) | merged(into: List<Text>)
+
+// A phrase that only one old page had weighs this much.
+const full_weight = 256
+
+// Less text in common than this may be a coincidence.
+const least_evidence = 3 * full_weight
+
+// A page was split if at least one part in this many went to other pages than its main heir.
+const split_fraction = 5
+
+// A phrase says less about a page the more pages had it, and a common footer says nothing.
+fn weight(old_pages: Size) -> Int { full_weight / old_pages / old_pages }
+
+// Here and below, a content is named by its position in its Manual.
+type Occurrence { phrase: Phrase, content: Size }
+type PhraseIndex { occurrences: List<Occurrence> }
+
+fn PhraseIndex.new(manual: Manual) -> PhraseIndex {
+  var occurrences = List<Occurrence>()
+  occurrences.reserve(manual.contents.sum(content => content.fingerprint.phrases.size))
+  for position, content in manual.contents {
+    for phrase in content.fingerprint.phrases {
+      occurrences.push(Occurrence { phrase, content: position })
+    }
+  }
+
+  parallel.sort_by_int(edit occurrences, occurrence => occurrence.phrase)
+  PhraseIndex { occurrences }
+}
+
+fn PhraseIndex.find(self, phrase: Phrase) -> [Occurrence] {
+  rest = @occurrences[@occurrences.partition_point(other => other.phrase < phrase)..]
+  rest[..rest.partition_point(other => other.phrase == phrase)]
+}
+
+// A new content is fresh if no old file had it. Only those can have inherited edited text.
+type Evidence { before: PhraseIndex, after: PhraseIndex, is_fresh: List<Bool> }
+
+// Where one old content's text went. `heirs` has the weight that went to each new content that got
+// at least half of the `total`. `parts` is empty unless the text was split, and then it has no
+// heir.
+type Legacy { total: Int = 0, heirs: Map<Size, Int> = Map(), parts: List<Size> = [] }
+
+fn Evidence.legacy(self, phrases: [Phrase]) -> Legacy {
+  var total = 0, shares = Map<Size, Int>()
+  for phrase in phrases {
+    worth = weight(@before.find(phrase).size)
+    total += worth
+    @credit(edit shares, @after.find(phrase), worth)
+  }
+
+  shares.retain((_, share) => share >= least_evidence)
+  main_heir = shares.keys().max_by(heir => shares[heir]) else return Legacy {}
+  offshoots = @offshoots(phrases, main_heir)
+  if offshoots.values().sum() * split_fraction >= total {
+    return Legacy { total, parts: offshoots.keys() + [main_heir] }
+  }
+
+  shares.retain((_, share) => 2 * share >= total)
+  Legacy { total, heirs: shares }
+}
+
+// Weighs the text that the main heir lacks, by the other new contents that got it.
+fn Evidence.offshoots(self, phrases: [Phrase], main_heir: Size) -> Map<Size, Int> {
+  var shares = Map<Size, Int>()
+  for phrase in phrases {
+    old_pages = @before.find(phrase).size
+    holders = @after.find(phrase)
+
+    // If fewer pages have it now, it was deleted here, and the others had it all along.
+    if weight(old_pages) == 0 or holders.size < old_pages { continue }
+    if holders.all(holder => holder.content != main_heir) {
+      // Text that went to many pages has still only left once.
+      @credit(edit shares, holders, weight(old_pages) * old_pages / holders.size)
+    }
+  }
+
+  shares.retain((_, share) => share >= least_evidence)
+  shares
+}
+
+fn Evidence.credit(self, edit shares: Map<Size, Int>, holders: [Occurrence], worth: Int) {
+  if worth == 0 { return }  // Visiting every page for each footer would take quadratic time.
+  for holder in holders {
+    if @is_fresh[holder.content] { shares.get_or_insert(holder.content, 0) += worth }
+  }
+}
+
+// For each heir, returns the old content that gave it the most text, or none if there's a tie.
+// Between equal givers, the one that had less else to say is the closer relative.
+fn main_sources(legacies: [Legacy], competes: fn(Size) -> Bool) -> Map<Size, Size?> {
+  var best_ranks = Map<Size, (Int, Int)>(), sources = Map<Size, Size?>()
+  for source, legacy in legacies {
+    if not competes(source) { continue }
+    for heir, share in legacy.heirs {
+      rank = (share, -legacy.total)
+      edit best = best_ranks.get_or_insert(heir, (0, 0))
+      if rank < best { continue }
+      sources[heir] = if rank == best { none } else { source }
+      best = rank
+    }
+  }
+
+  sources
+}
+
+pub fn families(before: Manual, after: Manual) -> List<Family> {
+  evidence = Evidence {
+    before: PhraseIndex(before),
+    after: PhraseIndex(after),
+    is_fresh: after.contents.map(content => before.copies_of(content).is_empty()),
+  }
+
+  legacies = parallel.map(before.contents, content => {
+    is_untouched = after.copies_of(content) == content.paths
+    if is_untouched { Legacy {} } else { evidence.legacy(content.fingerprint.phrases) }
+  })
+
+  // A content that survives as it was only gets the heirs that no other has a claim to.
+  sources = main_sources(legacies, source => after.copies_of(before.contents[source]).is_empty())
+  List.filled_by(legacies.size, source => {
+    own_heirs =
+      legacies[source].heirs.keys().filter(heir => not sources.has(heir) or sources[heir] == source)
+    family(before.contents[source], legacies[source], own_heirs, after)
+  })
+}
+
+fn family(content: Content, legacy: Legacy, own_heirs: [Size], after: Manual) -> Family {
+  copies = after.copies_of(content)
+
+  // Where exact copies account for every member, a similar page is a new one. But if it's at a
+  // member's own path, that member was edited, and the copy is an archive of it.
+  edited = paths_of(own_heirs, after)
+    .filter(path => copies.size < content.paths.size or content.paths.has(path))
+
+  remains: Remains = if not legacy.parts.is_empty() {
+    :split(paths_of(legacy.parts, after))
+  } else if own_heirs.size < legacy.heirs.size {
+    :merged(paths_of(legacy.heirs.keys(), after))
+  } else {
+    :gone
+  }
+
+  is_blank = content.fingerprint.digest == fingerprints.empty_digest
+  Family { members: content.paths, is_blank, successors: copies + edited, remains }
+}
+
+fn paths_of(contents: [Size], manual: Manual) -> List<Text> {
+  contents.flat_map(content => manual.contents[content].paths).sorted()
+}
