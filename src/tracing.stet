@@ -1,0 +1,150 @@
+// Settles what became of each file of the original. Contents decide, and places only break ties.
+import ./folder_moves { FolderMoves, Trail }
+import ./kinship { Family }
+import ./manuals { Manual }
+import ./names
+
+pub type Fate =
+  | traced(to: Text)
+  | split(parts: List<Text>)
+  | merged(into: List<Text>)
+  | ambiguous(examples: List<Text>)
+  | dropped
+
+// Returns the new files in which a person should look for the old one.
+pub fn Fate.leads(self) -> List<Text> {
+  match self {
+    :traced(to) => [to]
+    :split(paths) | :merged(paths) | :ambiguous(paths) => paths
+    :dropped => []
+  }
+}
+
+// All that was learned from the original. Every old file has a fate.
+pub data Reorganization {
+  fates: Map<Text, Fate>,
+  folder_moves: FolderMoves,
+  old_folders: Set<Text>,
+  new_files: Set<Text>,
+  new_folders: Set<Text>,
+}
+
+pub fn learn(before: Manual, after: Manual) -> Reorganization {
+  families = kinship.families(before, after)
+  new_paths = after.paths()
+  var pairs = Pairs {}
+  pairs.match_plain_cases(families)
+  pairs.match_lookalikes(families)
+  pairs.match_rewrites(families, new_paths)
+
+  var fates = Map<Text, Fate>()
+  for family in families {
+    leftover = pairs.leftover_fate(family)
+    for path in family.members {
+      fates[path] = if pairs.new_paths.get(path) is some(to) { :traced(to) } else { leftover }
+    }
+  }
+
+  Reorganization {
+    folder_moves: folder_moves.learn(fates.map((from, fate) => Trail { from, to: fate.leads() })),
+    old_folders: names.folders_of(fates.keys()),
+    fates,
+    new_files: Set.of(new_paths),
+    new_folders: names.folders_of(new_paths),
+  }
+}
+
+// The old and new files that have been matched so far, one to one.
+type Pairs { new_paths: Map<Text, Text> = Map(), taken: Set<Text> = Set() }
+
+fn Pairs.add(edit self, from: Str, to: Str) {
+  require not @new_paths.has(from) and not @taken.has(to)
+
+  @new_paths[from] = to
+  @taken.add(to)
+}
+
+fn Pairs.folder_moves(self) -> FolderMoves {
+  folder_moves.learn(@new_paths.map((from, to) => Trail { from, to: [to] }))
+}
+
+fn Pairs.match_plain_cases(edit self, families: [Family]) {
+  for family in families {
+    if family.members is [from] and family.successors is [to] and not family.is_blank {
+      @add(from, to)
+    }
+  }
+}
+
+// Where contents can't tell files apart, goes by their folders' moves, and then by how their paths
+// end, down to pairing the last two that are left.
+fn Pairs.match_lookalikes(edit self, families: [Family]) {
+  moves = @folder_moves()
+  for family in families {
+    if family.members.all(path => @new_paths.has(path)) { continue }
+    @match_by(family.members, family.successors, path => moves.predict(path), path => path)
+
+    // Empty files are all alike, so they need the same name in a folder of the same name.
+    shortest = if family.is_blank { 2 } else { 0 }
+    deepest = family.members.map(path => names.depth(path)).max() else panic("a family has members")
+    whole_path = deepest + 1  // This tells "a" from "x/a".
+    for count in reverse shortest..=whole_path {
+      @match_by(
+        family.members,
+        family.successors,
+        path => names.ending(path, count),
+        path => names.ending(path, count),
+      )
+    }
+  }
+}
+
+// A rewritten page or a retaken screenshot is known by standing where the old one would be.
+fn Pairs.match_rewrites(edit self, families: [Family], new_paths: [Text]) {
+  moves = @folder_moves()
+  var vanished = List<Text>(), spoken_for = Set<Text>()
+  for family in families {
+    fate = @leftover_fate(family)
+    spoken_for.extend(fate.leads())
+    if fate is :merged(into) { @match_by_place(family.members, into, moves) }
+    if fate is :dropped { vanished.extend(family.members) }
+  }
+
+  @match_by_place(vanished, new_paths.filter(path => not spoken_for.has(path)), moves)
+}
+
+fn Pairs.match_by_place(edit self, olds: [Text], news: [Text], moves: FolderMoves) {
+  @match_by(olds, news, path => moves.predict(path), path => path)
+  @match_by(olds, news, path => path, path => path)
+}
+
+// Pairs each unmatched old and new file that are alone in having the same key.
+fn Pairs.match_by(
+  edit self,
+  olds: [Text],
+  news: [Text],
+  old_key: fn(Str) -> Text,
+  new_key: fn(Str) -> Text,
+) {
+  seekers = olds.filter(path => not @new_paths.has(path)).group_by(path => old_key(path))
+  offers = news.filter(path => not @taken.has(path)).group_by(path => new_key(path))
+  for key, group in seekers {
+    if group is [from] and offers.get(key) is some([to]) { @add(from, to) }
+  }
+}
+
+// Returns the fate of a family's unmatched members.
+fn Pairs.leftover_fate(self, family: Family) -> Fate {
+  var free = family.successors.filter(path => not @taken.has(path)).sorted()
+  if not free.is_empty() and not family.is_blank {
+    // There may be thousands. The first and the last show whether they share a folder.
+    if free.size > 2 { free.remove_range(1, free.size - 1) }
+    return :ambiguous(free)
+  }
+
+  match family.remains {
+    :gone => :dropped
+    :split(parts) => :split(parts)
+    :merged(into) => :merged(into)
+  }
+}

@@ -1,0 +1,65 @@
+import ./samples { manual }
+
+// Returns each old file's fate, as "old>new" if it was traced.
+fn fates(before: Str, after: Str) -> Text {
+  learn(manual(before), manual(after)).fates
+    .map((path, fate) => match fate {
+      :traced(to) => "{path}>{to}"
+      :split(parts) => "{path}:split({parts.join(" ")})"
+      :merged(into) => "{path}:merged({into.join(" ")})"
+      :ambiguous(examples) => "{path}:ambiguous({examples.join(" ")})"
+      :dropped => "{path}:dropped"
+    })
+    .sorted()
+    .join(" ")
+}
+
+test "contents outrank names" {
+  expect fates("a=A b=B", "a=B b=A") == "a>b b>a"
+  expect fates("a=AB b=CD", "a=CDY b=ABZ") == "a>b b>a"
+  expect fates("a=A b=B", "a=B") == "a:dropped b>a"
+}
+
+test "a redirect that's left behind doesn't hide the move" {
+  expect fates("a=AB", "a=R x=ABC") == "a>x"
+}
+
+test "identical files follow their own folders" {
+  expect fates("a/1=A a/i=I b/2=B b/i=I", "b/1=A b/i=I c/2=B c/i=I")
+    == "a/1>b/1 a/i>b/i b/2>c/2 b/i>c/i"
+}
+
+test "identical files are otherwise told apart by their paths" {
+  expect fates("a/i=I b/i=I", "x/b/i=I y/a/i=I") == "a/i>y/a/i b/i>x/b/i"
+  expect fates("a=I b=I", "a=I x=I") == "a>a b>x"
+  expect fates("a=IJ b=IJ", "a=IJ x=IJK") == "a>a b>x"
+  expect fates("a=I b=I", "b=I") == "a:dropped b>b"
+  expect fates("a=I", "a=I x/a=I") == "a>a"
+}
+
+test "a match is never a toss-up" {
+  expect fates("a=I", "x=I y=I z=I") == "a:ambiguous(x z)"
+  expect fates("a/i=I b/i=I", "x/i=I") == "a/i:ambiguous(x/i) b/i:ambiguous(x/i)"
+}
+
+test "an empty file isn't traced to an unrelated one" {
+  expect fates("a/.keep=", "x/.keep=") == "a/.keep:dropped"
+  expect fates("a/.keep=", "x/a/.keep=") == "a/.keep>x/a/.keep"
+  expect fates("a/.keep= a/1=A", "x/.keep= x/1=A") == "a/.keep>x/.keep a/1>x/1"
+}
+
+test "a rewritten file is known by its place" {
+  expect fates("a=A", "a=Z") == "a>a"
+  expect fates("a/1=A a/2=B", "x/1=A x/2=Z") == "a/1>x/1 a/2>x/2"
+  expect fates("a/1=A a/2=B", "x/1=A y/2=Z") == "a/1>x/1 a/2:dropped"
+}
+
+test "a split page stays split even if its path is still in use" {
+  expect fates("a=AB", "a=Z x=A y=B") == "a:split(x y)"
+  expect fates("a=AB x=C", "x=A y=B") == "a:split(x y) x:dropped"
+}
+
+test "in a merge of equals, only a page that kept its place is traced" {
+  expect fates("a=A b=B", "x=AB") == "a:merged(x) b:merged(x)"
+  expect fates("a=A b=B", "b=AB") == "a:merged(b) b>b"
+}
