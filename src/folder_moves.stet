@@ -1,6 +1,6 @@
 // Generalizes from where single files went to where their folders went.
 import ./names { Move }
-import ./votes { Vote, majority }
+import ./votes { Poll, Vote, majority }
 
 // A file of the old tree, and every file of the new tree that it lives on in.
 pub data Trail { from: Text, to: List<Text> }
@@ -9,7 +9,7 @@ pub type FolderMoves {
   // The moves that the move of no folder further up explains, parents first.
   pub readonly rules: List<Move>,
   destinations: Map<Text, Text>,
-  neighbors: Map<Text, List<Vote>>,
+  neighbors: Map<Text, Poll>,
 }
 
 // Where the things that were directly in one folder went.
@@ -34,11 +34,11 @@ pub fn learn(trails: [Trail]) -> FolderMoves {
     if destination != inherited { moves.rules.push(Move { from: folder, to: destination }) }
     moves.destinations[folder] = destination
     moves.neighbors[folder] = if not children.file_votes.is_empty() {
-      children.file_votes
+      Poll(children.file_votes)
     } else if folder.is_empty() {
-      [:folder(destination)]  // The top is still there, however its subfolders scatter.
+      Poll([:folder(destination)])  // The top is still there, however its subfolders scatter.
     } else {
-      votes
+      Poll(votes)
     }
   }
 
@@ -52,8 +52,8 @@ pub fn FolderMoves.predict(self, path: Str) -> Text {
 }
 
 // Returns where the neighbors in an old folder went. They are its files, or its subfolders if none
-// of its files lives on. There are no votes if everything in it was dropped.
-pub fn FolderMoves.neighbors_in(self, folder: Str) -> [Vote] { @neighbors.get(folder) else [] }
+// of its files lives on. Returns none if everything in it was dropped.
+pub fn FolderMoves.neighbors_in(self, folder: Str) -> read Poll? { @neighbors.get(folder) }
 
 fn children_by_folder(trails: [Trail]) -> Map<Text, Children> {
   var tree = Map<Text, Children>()

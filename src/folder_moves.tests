@@ -61,9 +61,9 @@ test "the nearest rule predicts a path" {
 }
 
 test "the neighbors are a folder's files, or else its subfolders" {
-  expect learned("a/1>a/1 a/b/2>x/b/2 a/c/3>x/c/3").neighbors_in("a") == [:folder("a")]
-  expect learned("a/1> a/b/2>x/b/2").neighbors_in("a") == [:folder("x")]
-  expect learned("a/b/1>x/1 a/b/2>y/2").neighbors_in("a") == [:several]
-  expect learned("a/1>").neighbors_in("a").is_empty()
-  expect learned("a/1>x/a/1 b/2>y/b/2").neighbors_in("") == [:folder("")]
+  expect learned("a/1>a/1 a/b/2>x/b/2 a/c/3>x/c/3").neighbors_in("a")?.votes == [:folder("a")]
+  expect learned("a/1> a/b/2>x/b/2").neighbors_in("a")?.votes == [:folder("x")]
+  expect learned("a/b/1>x/1 a/b/2>y/2").neighbors_in("a")?.votes == [:several]
+  expect learned("a/1>").neighbors_in("a") is none
+  expect learned("a/1>x/a/1 b/2>y/b/2").neighbors_in("")?.votes == [:folder("")]
 }

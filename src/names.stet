@@ -2,6 +2,18 @@
 
 pub data Move { from: Text, to: Text }
 
+// The program's own folders, at the top of the translation.
+pub const journal_folder = ".follow"
+pub const review_folder = "_review"
+
+pub fn is_reserved(path: Str) -> Bool {
+  is_within(path, journal_folder) or is_within(path, review_folder)
+}
+
+// An empty folder is listed among the files as "a/b/". That reads as a nameless file inside it, so
+// it goes wherever a file there would.
+pub fn is_empty_folder(path: Str) -> Bool { path.is_empty() or path.ends_with("/") }
+
 pub fn parent(path: Str) -> Str {
   (folder, name) = path.cut_last('/')
   if name is none { "" } else { folder }

@@ -7,6 +7,15 @@ pub spec fn has_majority(votes: [Vote], choice: Vote) -> Bool {
   2 * votes.count(vote => vote == choice) > votes.size
 }
 
+// Votes that have been counted once, for the many extras that may ask about them.
+pub type Poll { pub readonly votes: List<Vote>, pub readonly winner: Text? }
+  claim if @winner is some(folder) { has_majority(@votes, :folder(folder)) }
+  claim if @winner is none {
+    every folder: Text { not has_majority(@votes, :folder(folder)) }
+  }
+
+pub fn Poll.new(take votes: List<Vote>) -> Poll { Poll { winner: majority(votes), votes } }
+
 // Returns the folder that has more than half of the votes, if there is one.
 pub fn majority(votes: [Vote]) -> Text? {
   claim if result is some(winner) { has_majority(votes, :folder(winner)) }

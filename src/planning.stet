@@ -1,0 +1,168 @@
+// Decides where each entry of the translation goes. An extra is one that the old original lacks.
+import ./names
+import ./tracing { Fate, Reorganization }
+import ./votes { has_majority }
+
+pub data Placement { from: Text, outcome: Outcome }
+
+pub type Outcome =
+  | traced(to: Text)   // It goes where its original went.
+  | carried(to: Text)  // It's an extra, and goes with its neighbors.
+  | kept               // It's an extra that belongs where it is.
+  | held(Reason)
+
+pub type Reason =
+  | split(parts: List<Text>)
+  | merged(into: List<Text>)
+  | ambiguous(examples: List<Text>)
+  | dropped
+  | scattered
+  | orphaned
+  | blocked(wanted: Text)
+
+// Returns none for an entry that's held for review.
+pub fn Placement.destination(self) -> Text? {
+  match @outcome {
+    :traced(to) | :carried(to) => to
+    :kept => @from
+    :held(_) => none
+  }
+}
+
+// A page goes where its original was traced to, and is held if that wasn't traced.
+spec fn obeys_fate(change: Reorganization, placement: Placement) -> Bool {
+  match change.fates.get(placement.from) {
+    some(:traced(to)) => placement.outcome is :traced(destination) and destination == to
+    some(_) => placement.outcome is :held(_)
+    none => placement.outcome is not :traced(_)
+  }
+}
+
+// An extra that has neighbors is only ever carried to where most of them went, and only counts as
+// scattered if there's no such folder.
+spec fn obeys_neighbors(change: Reorganization, placement: Placement) -> Bool {
+  home = home_folder(change, placement.from)
+  poll = change.folder_moves.neighbors_in(home) else return true
+  match placement.outcome {
+    :carried(to) => poll.winner is some(folder)
+      and has_majority(poll.votes, :folder(folder))
+      and to == names.rebase(placement.from, home, folder)
+    :held(:scattered) => every folder: Text { not has_majority(poll.votes, :folder(folder)) }
+    else => true
+  }
+}
+
+pub fn plan(change: Reorganization, entries: [Text]) -> List<Placement> {
+  claim result.size == entries.size
+  claim every i in 0..entries.size { result[i].from == entries[i] }
+  claim every placement in result { obeys_fate(change, placement) }
+  claim every placement in result { obeys_neighbors(change, placement) }
+
+  pages = Space(entries.filter_map(path => traced_path(change, path)))
+  head_start = HeadStart(change, entries, pages)
+  wishes = entries.map(path => Placement { from: path, outcome: wish(change, head_start, path) })
+  rivals = Rivals {
+    pages,
+    original: Space(change.new_files.keys()),
+    everyone: Space(wishes.filter_map(placement => placement.destination())),
+  }
+
+  wishes.map(placement => rivals.settle(placement))
+}
+
+fn traced_path(change: Reorganization, path: Str) -> Text? {
+  if change.fates.get(path) is some(:traced(to)) { to } else { none }
+}
+
+// Returns where an entry would go if no other were in its way.
+fn wish(change: Reorganization, head_start: HeadStart, path: Str) -> Outcome {
+  if change.fates.get(path) is some(fate) { return follow(fate) }
+
+  home = home_folder(change, path)
+  is_project_setting = home.is_empty() and path.starts_with(".")
+  if is_project_setting or head_start.has(path) { return :kept }
+
+  poll = change.folder_moves.neighbors_in(home) else return place_orphan(change, path, home)
+  folder = poll.winner else return :held(:scattered)
+  :carried(names.rebase(path, home, folder))
+}
+
+fn follow(fate: Fate) -> Outcome {
+  match fate {
+    :traced(to) => :traced(to)
+    :split(parts) => :held(:split(parts))
+    :merged(into) => :held(:merged(into))
+    :ambiguous(examples) => :held(:ambiguous(examples))
+    :dropped => :held(:dropped)
+  }
+}
+
+// An extra's neighbors are in the nearest folder above it that the old original has.
+fn home_folder(change: Reorganization, path: Str) -> Text {
+  names.nearest_folder(path, folder => change.old_folders.has(folder))
+}
+
+// All of this extra's neighbors were dropped, but their folder may live on with new files.
+fn place_orphan(change: Reorganization, path: Str, home: Str) -> Outcome {
+  folder = change.folder_moves.predict(home)
+  if change.new_folders.has(folder) {
+    :carried(names.rebase(path, home, folder))
+  } else {
+    :held(:orphaned)
+  }
+}
+
+// The files that the translators have already put at a new path, and the new folders around them.
+type HeadStart { files: Set<Text>, folders: Set<Text> }
+
+fn HeadStart.new(change: Reorganization, entries: [Text], pages: Space) -> HeadStart {
+  files = entries.filter(
+    path => change.new_files.has(path) and not change.fates.has(path) and not pages.is_taken(path)
+  )
+  HeadStart {
+    files: Set.of(files),
+    folders: names.folders_of(files).difference(change.old_folders),
+  }
+}
+
+fn HeadStart.has(self, path: Str) -> Bool {
+  @files.has(path) or names.ancestors(path).any(folder => @folders.has(folder))
+}
+
+// The names that some entries take up, and how many of them want each file's name.
+type Space { files: Map<Text, Int>, folders: Set<Text> }
+
+fn Space.new(paths: [Text]) -> Space {
+  var files = Map<Text, Int>()
+  for path in paths {
+    if not names.is_empty_folder(path) { files.increment(path) }
+  }
+
+  Space { files, folders: names.folders_of(paths) }
+}
+
+// `own_claims` is how many of the entries are the one that's asking.
+fn Space.is_taken(self, path: Str, own_claims: Int = 0) -> Bool {
+  (@files.get(path) else 0) > own_claims
+    or @folders.has(path)
+    or names.ancestors(path).any(folder => @files.has(folder))
+}
+
+type Rivals { pages: Space, original: Space, everyone: Space }
+
+// An extra that stays gives way only to a page. One that moves gives way to anything, and mustn't
+// pose as the translation of a page that nobody has translated.
+fn Rivals.blocks(self, from: Str, to: Str) -> Bool {
+  if to == from { return @pages.is_taken(to) }
+  names.is_reserved(to) or @original.is_taken(to) or @everyone.is_taken(to, own_claims: 1)
+}
+
+fn Rivals.settle(self, placement: Placement) -> Placement {
+  if placement.outcome is not :traced(_)
+      and placement.destination() is some(to)
+      and @blocks(placement.from, to) {
+    return Placement { ..placement, outcome: :held(:blocked(to)) }
+  }
+
+  placement
+}

@@ -1,0 +1,83 @@
+import ./samples { manual }
+
+// Returns what happens to each entry: "old>new", "old" if it stays, or "old:reason" if it's held.
+fn planned(before: Str, after: Str, entries: Str) -> Text {
+  change = tracing.learn(manual(before), manual(after))
+  placements = plan(change, entries.words().map(word => "{word}"))
+  placements.map(placement => placement.from + suffix(placement)).join(" ")
+}
+
+fn suffix(placement: Placement) -> Text {
+  match placement.outcome {
+    :traced(to) | :carried(to) => if to == placement.from { "" } else { ">{to}" }
+    :kept => ""
+    :held(:split(_)) => ":split"
+    :held(:merged(_)) => ":merged"
+    :held(:ambiguous(_)) => ":ambiguous"
+    :held(:dropped) => ":dropped"
+    :held(:scattered) => ":scattered"
+    :held(:orphaned) => ":orphaned"
+    :held(:blocked(_)) => ":blocked"
+  }
+}
+
+test "a file's own move outranks its folder's" {
+  before = "a/1=A a/2=B a/3=C"
+  expect planned(before, "x/1=A x/2=B y/3=C", "a/1 a/3 a/g") == "a/1>x/1 a/3>y/3 a/g>x/g"
+  expect planned(before, "x/1=A x/2=B a/3=C", "a/3 a/g") == "a/3 a/g>x/g"
+}
+
+test "pages without one successor are held" {
+  expect planned("s=AB d=C m=D n=EF q=G", "1=A 2=B n=EFD 3=G 4=G", "s d m n q")
+    == "s:split d:dropped m:merged n q:ambiguous"
+}
+
+test "a local folder goes with the folder around it, even if it's empty" {
+  expect planned("a/1=A", "x/1=A", "a/shots/big/s a/todo/")
+    == "a/shots/big/s>x/shots/big/s a/todo/>x/todo/"
+  expect planned("a/1=A b/2=B", "x/1=A x/2=B", "a/ b/") == "a/>x/ b/>x/"
+}
+
+test "an extra whose neighbors scattered is held" {
+  expect planned("a/1=A a/2=B", each("x/1=A y/2=B", "a/1=A y/2=B"), "a/g a/shots/s")
+    == "a/g:scattered a/shots/s:scattered"
+}
+
+test "a rule further up doesn't carry an extra whose neighbors scattered" {
+  expect planned("a/1=A a/2=B a/b/3=C a/b/4=D", "x/1=A x/2=B x/b/3=C y/4=D", "a/b/g")
+    == "a/b/g:scattered"
+}
+
+test "an extra whose neighbors were all dropped is held, unless their folder lives on" {
+  expect planned("a/1=A a/b/2=B", "x/1=A", "a/b/g") == "a/b/g:orphaned"
+  expect planned("a/1=A a/b/2=B", "x/1=A x/b/3=C", "a/b/g") == "a/b/g>x/b/g"
+}
+
+test "hidden extras at the top stay there" {
+  expect planned("1=A", "x/1=A", ".git .tx/config g") == ".git .tx/config g>x/g"
+}
+
+test "what was already moved by hand stays" {
+  expect planned("1=A 2=B", "x/1=A x/2=B", "x/1 x/g 2") == "x/1 x/g 2>x/2"
+}
+
+test "an extra at a path that a page is moving to still goes with its neighbors" {
+  expect planned("a/1=A b/g=B", "b/1=A a/g=B", "a/g b/g") == "a/g>b/g b/g>a/g"
+}
+
+test "an extra gives way to a page, as a file or as a folder" {
+  expect planned("a=A", "x=A", "a x") == "a>x x:blocked"
+  expect planned("a=A", "x=A", "a x/g") == "a>x x/g:blocked"
+  expect planned("a/1=A", "x/1=A", "a/1 x") == "a/1>x/1 x:blocked"
+  expect planned("a/1=A", "x/1=A x/g=B", "a/g") == "a/g:blocked"
+}
+
+test "when extras want the same place, only one that's already there gets it" {
+  expect planned("a/1=A b/2=B", "x/1=A x/2=B", "a/g b/g") == "a/g:blocked b/g:blocked"
+  expect planned("a/1=A b/2=B", "x/1=A x/2=B", "a/g b/g/h") == "a/g:blocked b/g/h:blocked"
+  expect planned("a/1=A b/2=B", "b/1=A b/2=B", "a/g b/g") == "a/g:blocked b/g"
+}
+
+test "nothing is carried into the program's own folders" {
+  expect planned("a/1=A", "1=A", "a/_review/g a/.follow") == "a/_review/g:blocked a/.follow:blocked"
+}
