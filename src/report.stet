@@ -1,0 +1,57 @@
+// Explains a plan to a person. A page whose move a folder's rule already explains isn't listed.
+import printf
+import ./planning { Placement, Reason }
+import ./folder_moves { FolderMoves }
+
+pub fn describe(moves: FolderMoves, placements: [Placement], review: Str) -> Text {
+  var exceptions = List<Text>(), extras = List<Text>(), held = List<Text>(), staying = 0
+  for placement in placements {
+    from = placement.from
+    if placement.destination() == from {
+      staying += 1
+      if moves.predict(from) != from { exceptions.push("{from} stays") }
+      continue
+    }
+
+    match placement.outcome {
+      :kept => {}
+      :traced(to) => if moves.predict(from) != to { exceptions.push("{from} -> {to}") }
+      :carried(to) => extras.push("{from} -> {or_top(to)}")
+      :held(reason) => held.push("{from}: {explain(reason)}")
+    }
+  }
+
+  rules = moves.rules.map(rule => "{folder_name(rule.from)} -> {folder_name(rule.to)}")
+  moving = placements.size - staying - held.size
+  section("Folder moves", rules)
+    + section("Exceptions", exceptions)
+    + section("Local extras carried along", extras)
+    + section("For review, in {review}/", held)
+    + "{moving} following, {held.size} for review, {staying} staying.\n"
+}
+
+fn explain(reason: Reason) -> Text {
+  match reason {
+    :split(parts) => "split into {parts.join(", ")}"
+    :merged(into) => "merged into {into.join(", ")}"
+    :ambiguous(examples) => "no single match, but see {examples.join(", ")}"
+    :dropped => "dropped from the original"
+    :scattered => "its neighbors scattered"
+    :orphaned => "its neighbors were all dropped"
+    :blocked(wanted) => "something else needs its place, {wanted}"
+  }
+}
+
+fn folder_name(folder: Str) -> Text {
+  if folder.is_empty() { "./" } else { "{folder}/" }
+}
+
+fn or_top(path: Str) -> Str {
+  if path.is_empty() { "./" } else { path }
+}
+
+// A file's name may hold a newline or a terminal's escape code.
+fn section(heading: Str, lines: [Text]) -> Text {
+  if lines.is_empty() { return "" }
+  "{heading}:\n" + lines.map(line => "  {printf.replace_control_chars(line)}\n").join("") + "\n"
+}

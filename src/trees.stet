@@ -1,0 +1,63 @@
+// Reads the three trees. No symbolic link inside them is followed.
+import cores
+import file_details
+import io
+import ./fingerprints { Fingerprint, Fingerprinter }
+import ./manuals { Manual }
+import ./names
+
+// A repository's own folder only makes sense whole, so it's never entered.
+fn is_repository(path: Str) -> Bool { names.ending(path, 1) is ".git" | ".hg" | ".svn" }
+
+fn walk(top: io.Folder) -> List<io.Entry> {
+  entries = top.walk(enter: path => not names.is_reserved(path) and not is_repository(path))
+  entries.filter(entry => not names.is_reserved(entry.name))
+}
+
+pub fn read_original(path: Path) -> Manual {
+  top = io.Folder.open_to_read(path)
+  files =
+    walk(top).filter(entry => entry.stat.kind is not :folder and not is_repository(entry.name))
+  found = cores.map(files, file => fingerprint(top, file))
+  var manual = Manual()
+  for position, print in take found { manual.add(files[position].name, print) }
+  manual
+}
+
+fn fingerprint(top: io.Folder, entry: io.Entry) -> Fingerprint {
+  var fingerprinter = Fingerprinter()
+  match entry.stat.kind {
+    :file => top.open(entry.name).read_with(piece => fingerprinter.add(piece))
+    :link =>
+      fingerprinter.add(concat([[0], "link to ", file_details.link_target_in(top, entry.name)]))
+    else => {}  // Reading a pipe or a device could hang, so it counts as empty.
+  }
+
+  fingerprinter.finish()
+}
+
+// `entries` are the things that move as a whole: files, links, repositories and empty folders.
+// `review` is a folder that no earlier reorganization has left anything in.
+pub data Translation { entries: List<Text>, review: Text }
+
+// This opens none of the translation's files.
+pub fn read_translation(top: io.Folder) -> Translation {
+  found = walk(top)
+  parents = Set.of(found.map(entry => "{names.parent(entry.name)}"))
+  var entries = List<Text>()
+  for entry in found {
+    if entry.stat.kind is not :folder or is_repository(entry.name) {
+      entries.push(entry.name)
+    } else if not parents.has(entry.name) {
+      entries.push("{entry.name}/")
+    }
+  }
+
+  Translation { entries, review: unused_review_folder(top) }
+}
+
+fn unused_review_folder(top: io.Folder) -> Text {
+  var number = 1
+  while top.exists("{names.review_folder}/{number}") { number += 1 }
+  "{names.review_folder}/{number}"
+}
