@@ -3,6 +3,7 @@ import cores
 import file_details
 import io
 import ./fingerprints { Fingerprint, Fingerprinter }
+import ./legs { Access }
 import ./manuals { Manual }
 import ./names
 
@@ -38,22 +39,38 @@ fn fingerprint(top: io.Folder, entry: io.Entry) -> Fingerprint {
 
 // `entries` are the things that move as a whole: files, links, repositories and empty folders.
 // `review` is a folder that no earlier reorganization has left anything in.
-pub data Translation { entries: List<Text>, review: Text }
+pub data Translation { entries: List<Text>, folders: Map<Text, Access>, review: Text }
 
 // This opens none of the translation's files.
 pub fn read_translation(top: io.Folder) -> Translation {
   found = walk(top)
   parents = Set.of(found.map(entry => "{names.parent(entry.name)}"))
-  var entries = List<Text>()
+  var entries = List<Text>(), folders: List<Text> = [""]
   for entry in found {
     if entry.stat.kind is not :folder or is_repository(entry.name) {
       entries.push(entry.name)
-    } else if not parents.has(entry.name) {
-      entries.push("{entry.name}/")
+    } else {
+      folders.push(entry.name)
+      if not parents.has(entry.name) { entries.push("{entry.name}/") }
     }
   }
 
-  Translation { entries, review: unused_review_folder(top) }
+  if top.exists(names.review_folder) { folders.push(names.review_folder) }
+  Translation {
+    entries,
+    folders: Map.of(folders, folder => (folder, access_to(top, folder))),
+    review: unused_review_folder(top),
+  }
+}
+
+fn access_to(top: io.Folder, folder: Str) -> Access {
+  details = if folder.is_empty() {
+    file_details.metadata_of(top)
+  } else {
+    file_details.metadata_of(top.subfolder(folder))
+  }
+
+  Access { mode: details.mode, user: details.user, group: details.group }
 }
 
 fn unused_review_folder(top: io.Folder) -> Text {

@@ -1,0 +1,51 @@
+// Carries out one leg. Every step can be repeated, so a leg that was interrupted is just run again.
+import file_details
+import io
+import ./legs { Leg, NewFolder }
+import ./names { Move }
+
+// Returns the moves whose file somebody else has removed. The rest are durable by then.
+pub fn travel(top: io.Folder, leg: Leg) -> List<Move> {
+  targets = names.folders_of(
+    leg.renames.map(move => move.to) + leg.new_folders.map(folder => "{folder.path}/")
+  )
+  sources = names.folders_of(leg.renames.map(move => move.from) + leg.vacated_folders)
+
+  // A file's new name is always made durable first, so that no power cut leaves it with none.
+  for folder in leg.new_folders { make_folder(top, folder) }
+  sync_folders(top, targets)
+
+  var vanished = List<Move>()
+  for move in leg.renames {
+    if top.exists(move.from) {
+      top.rename_new(move.from, move.to, durable: false)
+    } else if not top.exists(move.to) {
+      vanished.push(move)
+    }
+  }
+
+  sync_folders(top, targets)
+
+  for folder in leg.vacated_folders { _ = top.remove_folder_if_empty(folder, durable: false) }
+  sync_folders(top, sources)
+  vanished
+}
+
+// Only root may give a folder away, and some disks have no owners or modes at all. What can't be
+// set is left as the system made it.
+fn make_folder(top: io.Folder, folder: NewFolder) {
+  NewFolder { path, access } = folder
+  top.make_folders(path, mode: access.mode & 0o777, durable: false)
+  if_permitted(() => file_details.set_metadata(top, path, user: access.user))
+  if_permitted(() => file_details.set_metadata(top, path, group: access.group))
+  if_permitted(() => file_details.set_metadata(top, path, mode: access.mode))
+}
+
+fn if_permitted(change: fn() fails io.Error) {
+  change() catch io.Error { reason: :denied | :unsupported, .. } {}
+}
+
+// Syncs those of the folders that still exist, and the top.
+fn sync_folders(top: io.Folder, folders: Set<Text>) {
+  top.sync_all(folders.keys().filter(folder => top.stat(folder)?.kind == :folder) + [""])
+}
