@@ -1,9 +1,9 @@
 // Each command returns what to print.
 import error
 import io
-import ./legs { Leg }
+import ./journal { Job, Journal }
+import ./legs
 import ./manuals { Manual }
-import ./mover
 import ./planning
 import ./report
 import ./tracing
@@ -11,33 +11,71 @@ import ./trees
 
 pub data Trees { before: Path, after: Path, translation: Path }
 
-type Proposal { report: Text, review: Text, legs: List<Leg> }
+// A failure after the moves had begun.
+pub data Interrupted { cause: io.Error }
+
+pub Interrupted is Shown {
+  fn text(self) -> LogLine {
+    "{@cause}. Nothing is lost: mend that, and apply again to finish"
+  }
+}
+
+const already_followed = "The translation has already followed this reorganization.\n"
 
 pub fn plan(paths: Trees) -> Text {
   paths.check_apart()
   top = io.Folder.open_to_read(paths.translation)
   _lock = top.lock(shared: true)
-  propose(trees.read_original(paths.before), trees.read_original(paths.after), top).report
+  job = next_journal(paths, top).unfinished else return already_followed
+  job.report
 }
 
 pub fn apply(paths: Trees) -> Text {
   paths.check_apart()
   top = io.Folder.open_to_edit(paths.translation)
   _lock = top.lock()
-  proposal = propose(trees.read_original(paths.before), trees.read_original(paths.after), top)
-  for leg in proposal.legs { _ = mover.travel(top, leg) }
-  if top.exists(proposal.review) {
-    top.save_new("{proposal.review}/report.txt", proposal.report)
+  next = next_journal(paths, top)
+  if next.unfinished is some(job) and job.legs.is_empty() { return job.report }
+
+  vanished = next.finish(top) catch io.Error(cause) { fail Interrupted { cause } }
+  for path in vanished {
+    Log.line("follow: the file for {path} had been removed or moved by hand")
   }
 
-  proposal.report
+  next.unfinished?.report else already_followed
 }
 
-fn propose(before: Manual, after: Manual, top: io.Folder) -> Proposal {
+// A half-moved tree mirrors neither original, so an interrupted job is never planned afresh.
+fn next_journal(paths: Trees, top: io.Folder) -> Journal {
+  saved = journal.load(top)
+  if saved is some(last) and last.unfinished is not none {
+    Log.line(
+      "follow: an earlier run was interrupted, so this is its plan, and the originals weren't read"
+    )
+    return last
+  }
+
+  before = trees.read_original(paths.before)
+  after = trees.read_original(paths.after)
+  if saved is some(last) and last.before == before.digest() {
+    if last.after == after.digest() { return last }
+    fail error.other(
+      "the translation has moved on from BEFORE, so use the last run's AFTER in its place"
+    )
+  }
+
+  Journal {
+    before: before.digest(),
+    after: after.digest(),
+    unfinished: new_job(before, after, top),
+  }
+}
+
+fn new_job(before: Manual, after: Manual, top: io.Folder) -> Job {
   change = tracing.learn(before, after)
   trees.Translation { entries, folders, review } = trees.read_translation(top)
   placements = planning.plan(change, entries)
-  Proposal {
+  Job {
     report: report.describe(change.folder_moves, placements, review),
     legs: legs.route(placements, folders, review),
     review,

@@ -1,5 +1,9 @@
 // These tests run the real main on a simulated machine.
-import server/scenarios { CommandResult, main_host, read_file, run_command, write_file }
+import sim
+import server/scenarios {
+  CommandResult, check_concurrent, main_host, power_loss, read_file, remove_file, run_command,
+  write_file,
+}
 import ./names { Move }
 import ./samples
 
@@ -125,5 +129,112 @@ test "wrong operands are refused" with scenarios {
         stderr: "follow: the translation and the original can't be inside one another\n",
       }
     }
+  })
+}
+
+// A swap is the change that a repeat would undo.
+fn with_swap(scene: fn()) {
+  with_trees("a=A b=B d/c=C e=E", "a=B b=A x/c=C", "a b d/c d/g e", scene)
+}
+
+const after_swap: List<Text> = ["a>b", "b>a", "d/c>x/c", "d/g>x/g", "e>_review/1/dropped/e"]
+
+test "a second run moves nothing" with scenarios {
+  with_swap(() => {
+    expect run_command("apply old new eu").exit_code == 0
+    expect run_command("{each("plan", "apply")} old new eu")
+      == CommandResult { stdout: "The translation has already followed this reorganization.\n" }
+    expect whereabouts() == after_swap
+  })
+}
+
+test "the next reorganization can't start from the last one's BEFORE" with scenarios {
+  with_swap(() => {
+    write_original("newer", "a=B b=A y/c=C")
+    expect run_command("apply old new eu").exit_code == 0
+    expect run_command("apply old newer eu").stderr.contains("has moved on from BEFORE")
+    expect whereabouts() == after_swap
+    expect run_command("apply new newer eu").exit_code == 0
+    expect read_file("eu/y/g") == "d/g"
+  })
+}
+
+test "a run with nothing to move leaves no trace" with scenarios {
+  with_swap(() => {
+    expect run_command("apply old old eu").stdout == "0 following, 0 for review, 5 staying.\n"
+    expect not has_folder("eu/.follow")
+  })
+}
+
+test "a damaged journal stops the run" with scenarios {
+  with_swap(() => {
+    write_file("eu/.follow/journal", "?")
+    files = all_files()
+    expect run_command("apply old new eu").stderr.contains("is damaged")
+    expect all_files() == files
+  })
+}
+
+test "whatever fails, no file is lost, and another run finishes the job" with scenarios {
+  set_time_limit(120s)
+  with_swap(() => {
+    _ = simulate(() => run_command("apply old new eu"))
+
+    // A power cut may leave a file under two names for now.
+    expect Set.of(translated_files().map(file => file.from)).keys() == ["a", "b", "d/c", "d/g", "e"]
+
+    expect run_command("apply old new eu").exit_code == 0
+    power_loss()
+    expect whereabouts() == after_swap
+    expect read_file("eu/_review/1/report.txt") is some(text) and text.contains("e: dropped")
+    expect not has_folder("eu/d") and not has_folder("eu/_review/1/moving")
+  })
+}
+
+test "two commands at once act as if one ran after the other" with scenarios {
+  set_time_limit(120s)
+  (first, second) = each(("apply", "apply"), ("apply", "plan"), ("plan", "apply"))
+  with_trees("a=A b=B", "a=B b=A", "a b", () => {
+    check_concurrent("{first} old new eu", "{second} old new eu")
+  })
+}
+
+// Lets a person step in before each of a run's file operations in turn. Returns none once the run
+// is too short to be paused.
+fn apply_beside<T: Owned>(person: concurrent fn() -> T) -> (CommandResult, T)? {
+  operation = each(1..=300)
+  (result, answer) =
+    sim.pause_at_file_operation(operation, 1m, () => run_command("apply old new eu"), _ => person())
+  if operation == 300 { expect answer is none }
+  (result, try answer)
+}
+
+test "a file that someone saves meanwhile is never overwritten" with scenarios {
+  set_time_limit(120s)
+  with_trees("a=A", "x=A", "a", () => {
+    (_, has_saved) = apply_beside(() => {
+      if read_file("eu/x") is not none { return false }
+      write_file("eu/x", "draft")
+      true
+    }) else return
+
+    if has_saved {
+      expect translated_files().map(file => file.from) == ["a", "draft"]
+    }
+  })
+}
+
+test "a job that was stopped goes on, even if a waiting file was removed" with scenarios {
+  with_trees("a=A b=B", "x/a=A x/b=B", "a b", () => {
+    main_host().edit_disk(disk => { disk.denied = ["eu/x"] })
+    expect run_command("apply old new eu").stderr.contains("apply again to finish")
+    expect whereabouts() == ["a>_review/1/moving/a", "b>_review/1/moving/b"]
+    expect run_command("plan old new eu").stderr.contains("an earlier run was interrupted")
+
+    main_host().edit_disk(disk => { disk.denied = [] })
+    remove_file("eu/_review/1/moving/a")
+    result = run_command("apply old new eu")
+    expect result.exit_code == 0 and result.stderr.contains("x/a")
+    expect whereabouts() == ["b>x/b"]
   })
 }

@@ -18,17 +18,34 @@ pub fn travel(top: io.Folder, leg: Leg) -> List<Move> {
   var vanished = List<Move>()
   for move in leg.renames {
     if top.exists(move.from) {
-      top.rename_new(move.from, move.to, durable: false)
+      rename(top, move)
     } else if not top.exists(move.to) {
       vanished.push(move)
     }
   }
 
   sync_folders(top, targets)
+  sync_folders(top, sources)
 
   for folder in leg.vacated_folders { _ = top.remove_folder_if_empty(folder, durable: false) }
   sync_folders(top, sources)
   vanished
+}
+
+// A power cut, or a kill on NFS, can leave a file with both names. Then only the old one has to go.
+fn rename(top: io.Folder, move: Move) {
+  top.rename_new(move.from, move.to, durable: false) catch e {
+    if e.reason is not :exists or not are_one_file(top, move.from, move.to) { fail e }
+    top.sync(names.parent(move.to))
+    top.remove(move.from, durable: false)
+  }
+}
+
+fn are_one_file(top: io.Folder, path: Str, other_path: Str) -> Bool {
+  path != other_path
+    and top.stat(path) is some(file)
+    and top.stat(other_path) is some(other)
+    and file.is_same_file(other)
 }
 
 // Only root may give a folder away, and some disks have no owners or modes at all. What can't be

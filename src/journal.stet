@@ -1,0 +1,56 @@
+// The record by which an interrupted job is finished, and a finished one is never repeated.
+import bytes { Bytes }
+import error
+import io
+import ./fingerprints { Digest }
+import ./legs { Leg }
+import ./mover
+import ./names
+
+pub const path = ".follow/journal"
+
+// `legs` are those that aren't known to be finished.
+pub data Job { report: Text, review: Text, legs: List<Leg> }
+
+// The versions of the original that were last followed, and what's left to do.
+pub data Journal { before: Digest, after: Digest, unfinished: Job? }
+
+pub Journal is Bytes { is_saved = true }
+
+pub fn load(top: io.Folder) -> Journal? {
+  saved = top.read(path) catch io.Error { reason: :missing, .. } { return none }
+  bytes.try_decode<Journal>(saved)
+    else fail error.other("the translation's .follow/journal is damaged")
+}
+
+// Does what's left, and returns the new paths of the files that somebody else removed meanwhile.
+//
+// Each leg is recorded before it starts, even if it was read from the disk, where a killed run may
+// not have synced it. To repeat the first leg after the second had begun would undo a swap.
+pub fn Journal.finish(self, top: io.Folder) -> List<Text> {
+  top.make_folders(names.journal_folder)
+  var vanished = List<Text>()
+  if @unfinished is some(job) {
+    for at, leg in job.legs {
+      @save(top, Job { ..job, legs: copy job.legs[at..] })
+      vanished = mover.travel(top, leg).map(move => move.to)
+    }
+
+    leave_report(top, job)
+  }
+
+  @save(top, none)
+  vanished
+}
+
+fn Journal.save(self, top: io.Folder, take unfinished: Job?) {
+  top.save(path, bytes.encode(Journal { before: @before, after: @after, unfinished }))
+}
+
+// The review folder is gone by now, unless something is held in it.
+fn leave_report(top: io.Folder, job: Job) {
+  if not top.exists(job.review) { return }
+  top.save_new("{job.review}/report.txt", job.report) catch io.Error { reason: :exists, .. } {
+    top.sync(job.review)
+  }
+}
