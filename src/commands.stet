@@ -4,6 +4,7 @@ import io
 import ./journal { Job, Journal }
 import ./legs
 import ./manuals { Manual }
+import ./obstacles
 import ./planning
 import ./report
 import ./tracing
@@ -67,19 +68,17 @@ fn next_journal(paths: Trees, top: io.Folder) -> Journal {
   Journal {
     before: before.digest(),
     after: after.digest(),
-    unfinished: new_job(before, after, top),
+    unfinished: new_job(before, after, top, paths.translation),
   }
 }
 
-fn new_job(before: Manual, after: Manual, top: io.Folder) -> Job {
+fn new_job(before: Manual, after: Manual, top: io.Folder, top_path: Path) -> Job {
   change = tracing.learn(before, after)
   trees.Translation { entries, folders, review } = trees.read_translation(top)
   placements = planning.plan(change, entries)
-  Job {
-    report: report.describe(change.folder_moves, placements, review),
-    legs: legs.route(placements, folders, review),
-    review,
-  }
+  route = legs.route(placements, folders, review)
+  obstacles.check(top, top_path, folders, route)
+  Job { report: report.describe(change.folder_moves, placements, review), legs: route, review }
 }
 
 // Otherwise, moving the translation's files could move the original's.

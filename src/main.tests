@@ -1,4 +1,5 @@
 // These tests run the real main on a simulated machine.
+import file_details
 import sim
 import server/scenarios {
   CommandResult, check_concurrent, main_host, power_loss, read_file, remove_file, run_command,
@@ -236,5 +237,30 @@ test "a job that was stopped goes on, even if a waiting file was removed" with s
     result = run_command("apply old new eu")
     expect result.exit_code == 0 and result.stderr.contains("x/a")
     expect whereabouts() == ["b>x/b"]
+  })
+}
+
+test "a move between disks is refused before anything moves" with scenarios {
+  with_swap(() => {
+    main_host().edit_disk(disk => disk.mount("eu/d"))
+    files = all_files()
+    result = run_command("{each("plan", "apply")} old new eu")
+    expect result.exit_code == 1 and result.stderr.contains("\"eu/d\"")
+    expect all_files() == files
+  })
+}
+
+test "a folder that can't be written is refused before anything moves" with scenarios {
+  with_swap(() => {
+    main_host().edit_disk(disk => {
+      with Fs, Disk, FileInfo, FileControl = edit disk {
+        file_details.chmod("eu/d", 0o555) catch _ { panic("chmod") }
+      }
+    })
+
+    files = all_files()
+    expect run_command("apply old new eu")
+      == CommandResult { exit_code: 1, stderr: "follow: \"eu/d\": access is denied\n" }
+    expect all_files() == files
   })
 }
