@@ -24,6 +24,8 @@ pub Interrupted is Shown {
 const already_followed = "The translation has already followed this reorganization.\n"
 
 pub fn plan(paths: Trees) -> Text {
+  claim never uses files except [files.read, io.Folder.lock]
+
   paths.check_apart()
   top = io.Folder.open_to_read(paths.translation)
   _lock = top.lock(shared: true)

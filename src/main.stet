@@ -1,8 +1,34 @@
 // follow plan|apply BEFORE AFTER TRANSLATION
 import cli
+import file_details
 import io
 import system
 import ./commands { Trees }
+import ./journal
+import ./mover
+
+// No file is changed or lost. These are the only ways in which the program changes the disk, and
+// only `save` and `remove` can harm a file that's already there.
+claim never uses files except [
+  files.read,
+  io.Folder.open_to_edit,
+  io.Folder.lock,
+  io.Folder.sync,
+  io.Folder.sync_all,
+  io.Folder.make_folders,
+  io.Folder.remove_folder_if_empty,
+  io.Folder.rename_new,
+  io.Folder.save_new,
+  file_details.set_metadata,
+  io.Folder.save,
+  io.Folder.remove,
+]
+
+claim before io.Folder.save(_, path, _, _, _) { path == journal.path }
+
+claim before io.Folder.remove(_, removed, _) {
+  last mover.are_one_file(_, removed, _) returned true
+}
 
 // Rearranges a translation in the way that its original was rearranged.
 type Command =
