@@ -6,7 +6,10 @@ import server/scenarios {
   write_file,
 }
 import ./names { Move }
+import ./legs
+import ./planning
 import ./samples
+import ./tracing
 
 // The originals are written as for `samples.pages`. Each translated file holds its first path.
 fn with_trees(before: Str, after: Str, translation: Str, scene: fn()) {
@@ -262,5 +265,43 @@ test "a folder that can't be written is refused before anything moves" with scen
     expect run_command("apply old new eu")
       == CommandResult { exit_code: 1, stderr: "follow: \"eu/d\": access is denied\n" }
     expect all_files() == files
+  })
+}
+
+// With so few names and paragraphs, files and folders clash, and pages repeat, split and merge.
+type Name = a | b | c
+type Steps = List<Name> where 1 <= it.size <= 3
+type Paragraphs = List<Name> where it.size <= 3
+type SampleFile { steps: Steps, paragraphs: Paragraphs }
+
+// Leaves out the files that couldn't exist beside the earlier ones.
+fn tree_of(files: [SampleFile]) -> Map<Text, Text> {
+  var tree: Map<Text, Text> = Map.of_pairs([("readme", "R")])
+  for file in files {
+    path = file.steps.map(step => step.name).join("/")
+    if not tree.any((other, _) => names.is_within(path, other) or names.is_within(other, path)) {
+      tree[path] = file.paragraphs.map(paragraph => paragraph.name).join("")
+    }
+  }
+
+  tree
+}
+
+fn original_of(files: [SampleFile]) -> Text {
+  tree_of(files).map((path, text) => "{path}={text}").join(" ")
+}
+
+test "whatever the trees, every file arrives where the plan says" (
+  before: List<SampleFile>,
+  after: List<SampleFile>,
+  extras: List<SampleFile>,
+) with scenarios {
+  entries = tree_of(extras + before).keys().sorted()
+  change = tracing.learn(samples.manual(original_of(before)), samples.manual(original_of(after)))
+  expected = planning.plan(change, entries)
+    .map(placement => "{placement.from}>{legs.final_path(placement, "_review/1")}")
+  with_trees(original_of(before), original_of(after), entries.join(" "), () => {
+    expect run_command("apply old new eu").stderr == ""
+    expect whereabouts() == expected
   })
 }

@@ -81,3 +81,50 @@ test "when extras want the same place, only one that's already there gets it" {
 test "nothing is carried into the program's own folders" {
   expect planned("a/1=A", "1=A", "a/_review/g a/.follow") == "a/_review/g:blocked a/.follow:blocked"
 }
+
+table Folder | prefix: Str {
+  top        | ""
+  a          | "a/"
+  a_b        | "a/b/"
+  b          | "b/"
+  b_b        | "b/b/"
+}
+
+// Every page has its own contents and name. A page with no new folder is dropped.
+type Page { old_folder: Folder, new_folder: Folder?, is_edited: Bool, is_renamed: Bool }
+type Pages = List<Page> where it.size <= 26
+
+fn destinations(change: Reorganization, entries: [Text]) -> List<Text?> {
+  plan(change, entries).map(placement => placement.destination())
+}
+
+test "pages and extras go where a plain reading of the spec puts them" (pages: Pages) {
+  var before = "", after = "", entries = List<Text>(), expected = List<Text?>()
+  for i, page in pages {
+    old_path = "{page.old_folder.prefix}page{i}"
+    text = Char(u8(Int('A') + i))
+    before.add(" {old_path}={text}")
+    new_path = page.new_folder.map(
+      folder => "{folder.prefix}{if page.is_renamed { "renamed" } else { "page" }}{i}"
+    )
+    if new_path is some(path) {
+      after.add(" {path}={text}")
+      if page.is_edited { after.push_char(text.lower_ascii()) }
+    }
+
+    entries.push(old_path)
+    expected.push(new_path)
+  }
+
+  for home in Folder.all {
+    went_to = pages.filter(page => page.old_folder == home).filter_map(page => page.new_folder)
+    if went_to.is_empty() { continue }
+    favorite = went_to.first_where(
+      folder => went_to.count(other => other == folder) > went_to.count(other => other != folder)
+    )
+    entries.push("{home.prefix}local/{home.name}")
+    expected.push(favorite.map(folder => "{folder.prefix}local/{home.name}"))
+  }
+
+  expect destinations(tracing.learn(manual(before), manual(after)), entries) == expected
+}
