@@ -287,8 +287,9 @@ fn tree_of(files: [SampleFile]) -> Map<Text, Text> {
   tree
 }
 
+// The files are in the order of a walk, which decides between two equal heirs of a split page.
 fn original_of(files: [SampleFile]) -> Text {
-  tree_of(files).map((path, text) => "{path}={text}").join(" ")
+  tree_of(files).map((path, text) => "{path}={text}").sorted().join(" ")
 }
 
 test "whatever the trees, every file arrives where the plan says" (

@@ -35,6 +35,7 @@ pub fn learn(before: Manual, after: Manual) -> Reorganization {
   var pairs = Pairs {}
   pairs.match_plain_cases(families)
   pairs.match_lookalikes(families)
+  pairs.match_merges(families)
   pairs.match_rewrites(families, new_paths)
 
   var fates = Map<Text, Fate>()
@@ -99,6 +100,22 @@ fn Pairs.match_lookalikes(edit self, families: [Family]) {
   }
 }
 
+// A page that stands where it would be is the one that the others were merged into.
+fn Pairs.match_merges(edit self, families: [Family]) {
+  moves = @folder_moves()
+  var moved = List<Text>(), unmoved = List<Text>(), targets = Set<Text>()
+  for family in families {
+    :merged(into) = @leftover_fate(family) else continue
+    places = Set.of(into)
+    moved.append(family.members.filter(path => places.has(moves.predict(path))))
+    unmoved.append(family.members.filter(path => places.has(path)))
+    targets.add_all(places)
+  }
+
+  @match_by(moved, targets.keys(), path => moves.predict(path), path => path)
+  @match_by(unmoved, targets.keys(), path => path, path => path)
+}
+
 // A rewritten page or a retaken screenshot is known by standing where the old one would be.
 fn Pairs.match_rewrites(edit self, families: [Family], new_paths: [Text]) {
   moves = @folder_moves()
@@ -106,16 +123,12 @@ fn Pairs.match_rewrites(edit self, families: [Family], new_paths: [Text]) {
   for family in families {
     fate = @leftover_fate(family)
     spoken_for.extend(fate.leads())
-    if fate is :merged(into) { @match_by_place(family.members, into, moves) }
     if fate is :dropped { vanished.extend(family.members) }
   }
 
-  @match_by_place(vanished, new_paths.filter(path => not spoken_for.has(path)), moves)
-}
-
-fn Pairs.match_by_place(edit self, olds: [Text], news: [Text], moves: FolderMoves) {
-  @match_by(olds, news, path => moves.predict(path), path => path)
-  @match_by(olds, news, path => path, path => path)
+  unexplained = new_paths.filter(path => not spoken_for.has(path))
+  @match_by(vanished, unexplained, path => moves.predict(path), path => path)
+  @match_by(vanished, unexplained, path => path, path => path)
 }
 
 // Pairs each unmatched old and new file that are alone in having the same key.
@@ -135,11 +148,15 @@ fn Pairs.match_by(
 
 // Returns the fate of a family's unmatched members.
 fn Pairs.leftover_fate(self, family: Family) -> Fate {
-  var free = family.successors.filter(path => not @taken.has(path)).sorted()
-  if not free.is_empty() and not family.is_blank {
+  if family.is_blank { return :dropped }
+  own = Set.of(family.members.filter_map(path => copy @new_paths.get(path)))
+  var others = family.successors.filter(path => not own.has(path)).sorted()
+  if not others.is_empty() {
+    are_all_taken = others.all(path => @taken.has(path))
+
     // There may be thousands. The first and the last show whether they share a folder.
-    if free.size > 2 { free.remove_range(1, free.size - 1) }
-    return :ambiguous(free)
+    if others.size > 2 { others.remove_range(1, others.size - 1) }
+    return if are_all_taken { :merged(others) } else { :ambiguous(others) }
   }
 
   match family.remains {

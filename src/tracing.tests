@@ -63,3 +63,8 @@ test "in a merge of equals, only a page that kept its place is traced" {
   expect fates("a=A b=B", "x=AB") == "a:merged(x) b:merged(x)"
   expect fates("a=A b=B", "b=AB") == "a:merged(b) b>b"
 }
+
+test "pages whose successor turns out to be another's were merged, in any order" {
+  before = each("a=AB b=AB c=A", "c=A a=AB b=AB")
+  expect fates(before, "b= c=BA") == "a:merged(c) b:merged(c) c>c"
+}
