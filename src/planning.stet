@@ -61,13 +61,16 @@ pub fn plan(change: Reorganization, entries: [Text]) -> List<Placement> {
   pages = Space(entries.filter_map(path => traced_path(change, path)))
   head_start = HeadStart(change, entries, pages)
   wishes = entries.map(path => Placement { from: path, outcome: wish(change, head_start, path) })
-  rivals = Rivals {
-    pages,
-    original: Space(change.new_files.keys()),
-    everyone: Space(wishes.filter_map(placement => placement.destination())),
-  }
 
-  wishes.map(placement => rivals.settle(placement))
+  // An extra that has given way to a page is no longer in the way of other extras.
+  original = Space(change.new_files.keys())
+  contenders = wishes.map(
+    placement => placement.hold_if(to => yields_to_page(placement.from, to, pages, original))
+  )
+  everyone = Space(contenders.filter_map(placement => placement.destination()))
+  contenders.map(
+    placement => placement.hold_if(to => yields_to_extra(placement.from, to, everyone))
+  )
 }
 
 fn traced_path(change: Reorganization, path: Str) -> Text? {
@@ -148,21 +151,21 @@ fn Space.is_taken(self, path: Str, own_claims: Int = 0) -> Bool {
     or names.ancestors(path).any(folder => @files.has(folder))
 }
 
-type Rivals { pages: Space, original: Space, everyone: Space }
-
-// An extra that stays gives way only to a page. One that moves gives way to anything, and mustn't
-// pose as the translation of a page that nobody has translated.
-fn Rivals.blocks(self, from: Str, to: Str) -> Bool {
-  if to == from { return @pages.is_taken(to) }
-  names.is_reserved(to) or @original.is_taken(to) or @everyone.is_taken(to, own_claims: 1)
+// An extra that moves mustn't even pose as the translation of a page that nobody has translated.
+fn yields_to_page(from: Str, to: Str, translated: Space, original: Space) -> Bool {
+  if to == from { translated.is_taken(to) } else { original.is_taken(to) }
 }
 
-fn Rivals.settle(self, placement: Placement) -> Placement {
-  if placement.outcome is not :traced(_)
-      and placement.destination() is some(to)
-      and @blocks(placement.from, to) {
-    return Placement { ..placement, outcome: :held(:blocked(to)) }
+// Of extras that want the same place, only one that's already there gets it.
+fn yields_to_extra(from: Str, to: Str, everyone: Space) -> Bool {
+  to != from and (names.is_reserved(to) or everyone.is_taken(to, own_claims: 1))
+}
+
+// Traced pages never clash with each other, since they all have a place in the new original.
+fn Placement.hold_if(self, is_blocked: fn(Str) -> Bool) -> Placement {
+  if @outcome is not :traced(_) and @destination() is some(to) and is_blocked(to) {
+    return Placement { from: @from, outcome: :held(:blocked(to)) }
   }
 
-  placement
+  self
 }

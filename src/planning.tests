@@ -72,6 +72,10 @@ test "an extra gives way to a page, as a file or as a folder" {
   expect planned("a/1=A", "x/1=A x/g=B", "a/g") == "a/g:blocked"
 }
 
+test "an extra that gave way doesn't block others" {
+  expect planned("a/1=A", "x/1=A", "a/1 a/g x") == "a/1>x/1 a/g>x/g x:blocked"
+}
+
 test "when extras want the same place, only one that's already there gets it" {
   expect planned("a/1=A b/2=B", "x/1=A x/2=B", "a/g b/g") == "a/g:blocked b/g:blocked"
   expect planned("a/1=A b/2=B", "x/1=A x/2=B", "a/g b/g/h") == "a/g:blocked b/g/h:blocked"
