@@ -7,7 +7,7 @@ pub type Digest = [u8; 32]
 
 // A hash of three words in a row. Punctuation, spacing and ASCII case don't count, so a phrase
 // survives rewrapping and most changes of markup.
-pub type Phrase = Int
+pub type Phrase = Int where it >= 0
 
 // The phrases are sorted and distinct. A binary file has none.
 pub data Fingerprint { digest: Digest, phrases: List<Phrase> }

@@ -23,7 +23,12 @@ fn weight(old_pages: Size) -> Int { full_weight / old_pages / old_pages }
 
 // Here and below, a content is named by its position in its Manual.
 type Occurrence { phrase: Phrase, content: Size }
-type PhraseIndex { occurrences: List<Occurrence> }
+
+// The occurrences are sorted. Phrases are spread evenly, so each bucket of `width` consecutive ones
+// has only a few, and `starts` says where each bucket begins.
+type PhraseIndex { occurrences: List<Occurrence>, width: Int, starts: List<Size> }
+
+const occurrences_per_bucket = 4
 
 fn PhraseIndex.new(manual: Manual) -> PhraseIndex {
   var occurrences = List<Occurrence>()
@@ -35,11 +40,16 @@ fn PhraseIndex.new(manual: Manual) -> PhraseIndex {
   }
 
   parallel.sort_by_int(edit occurrences, occurrence => occurrence.phrase)
-  PhraseIndex { occurrences }
+  width = Int.max_value() / (occurrences.size / occurrences_per_bucket + 1)
+  var starts = List<Size>()
+  for at, occurrence in occurrences { starts.grow_to(occurrence.phrase / width + 1, at) }
+  starts.grow_to(Int.max_value() / width + 2, occurrences.size)
+  PhraseIndex { occurrences, width, starts }
 }
 
 fn PhraseIndex.find(self, phrase: Phrase) -> [Occurrence] {
-  rest = @occurrences[@occurrences.partition_point(other => other.phrase < phrase)..]
+  bucket = @occurrences[@starts[phrase / @width]..@starts[phrase / @width + 1]]
+  rest = bucket[bucket.partition_point(other => other.phrase < phrase)..]
   rest[..rest.partition_point(other => other.phrase == phrase)]
 }
 
