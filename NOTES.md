@@ -11,4 +11,29 @@
 3. A file that only we have goes where most of its neighbors went. If they scattered with no clear majority, it's held for a person to place.
 4. A page that was split or dropped is gathered for review.
 5. Looking at the plan changes nothing, and the original is never changed.
-6. Running the same command again finishes an interrupted job, and never moves anything twice.
+6. Running my last command again finishes an interrupted job, and never moves anything twice.
+
+## Other rules
+Tracing
+- Contents outrank names. An edited page is recognized if one new file has half of its three-word phrases. Phrases that several old pages shared, such as a footer, count for less. A file with a NUL byte only matches exactly.
+- A page is split if a fifth of its text left for other pages, even if its path is still in use.
+- Identical files are told apart by their folders' moves, and then by how their paths end. An empty file is only matched by its path.
+- A file whose contents are found nowhere counts as rewritten if an unexplained new file stands where its folder went, or at its old path. Otherwise it was dropped.
+- In a merge of equals, only a page that kept its place follows.
+
+Extras
+- An extra's neighbors are the old original's files in the nearest folder above it that the old original has. If none of those survives, each subfolder counts as one neighbor, but at the top the extra stays unless the whole tree moved.
+- A neighbor that was split across folders counts against every folder.
+- If all its neighbors were dropped, an extra is held, unless their folder lives on with new files.
+- Hidden extras at the top, such as `.gitignore`, stay there.
+- A file that's already at a path that only the new original has stays, and so do the extras in a new folder around it.
+- An extra gives way to a page, and isn't carried onto a path of the new original. Of extras that want the same place, only one that's already there gets it.
+
+The disk
+- Symbolic links are moved and never followed. Pipes and empty folders are carried like files, and a folder that the moves leave empty is removed.
+- `.git`, `.hg` and `.svn` are ignored in the original, and are each one extra in the translation. `_review` and `.follow` are ignored at the top of every tree.
+- A new folder gets the owner, where the user may set it, and the mode of the folder that it stands for, with full access for its owner. ACLs and attributes of folders aren't copied. A folder that already exists keeps its own.
+- Nothing moves if the translation and an original are inside one another, or if a folder that has to change is read-only or on another disk.
+- A second run waits for the first.
+- While a job is unfinished, both commands use its saved plan and say so, whichever originals they're given. A file that someone has removed meanwhile is reported and skipped. One that's in the way stops the job until a person moves it.
+- After a job, the same BEFORE with a different AFTER is refused, since the translation no longer mirrors it.
