@@ -36,4 +36,5 @@ The disk
 - Nothing moves if the translation and an original are inside one another, or if a folder that has to change is read-only or on another disk.
 - A second run waits for the first.
 - While a job is unfinished, both commands use its saved plan and say so, whichever originals they're given. A file that someone has removed meanwhile is reported and skipped. One that's in the way stops the job until a person moves it.
-- After a job, the same BEFORE with a different AFTER is refused, since the translation no longer mirrors it.
+- After a job, the same AFTER counts as already followed, whatever BEFORE is.
+- With any other AFTER, a BEFORE that the translation no longer mirrors is refused. That's the last job's BEFORE, or one in which a page that the job moved, split or merged is still at its old path. If the file there has been edited, it's taken for that page only if it would go the same way again.

@@ -3,11 +3,11 @@ import error
 import io
 import ./journal { Job, Journal }
 import ./legs
-import ./manuals { Manual }
 import ./obstacles
 import ./planning
+import ./repeats
 import ./report
-import ./tracing
+import ./tracing { Reorganization }
 import ./trees
 
 pub data Trees { before: Path, after: Path, translation: Path }
@@ -60,8 +60,11 @@ fn next_journal(paths: Trees, top: io.Folder) -> Journal {
 
   before = trees.read_original(paths.before)
   after = trees.read_original(paths.after)
-  if saved is some(last) and last.before == before.digest() {
-    if last.after == after.digest() { return last }
+  if saved is some(last) and last.after == after.digest() { return last }
+
+  change = tracing.learn(before, after)
+  if saved is some(last)
+      and (last.before == before.digest() or repeats.is_stale(last.departures, before, change)) {
     fail error.other(
       "the translation has moved on from BEFORE, so use the last run's AFTER in its place"
     )
@@ -70,12 +73,12 @@ fn next_journal(paths: Trees, top: io.Folder) -> Journal {
   Journal {
     before: before.digest(),
     after: after.digest(),
-    unfinished: new_job(before, after, top, paths.translation),
+    unfinished: new_job(change, top, paths.translation),
+    departures: repeats.departures(change, before, after),
   }
 }
 
-fn new_job(before: Manual, after: Manual, top: io.Folder, top_path: Path) -> Job {
-  change = tracing.learn(before, after)
+fn new_job(change: Reorganization, top: io.Folder, top_path: Path) -> Job {
   trees.Translation { entries, folders, review } = trees.read_translation(top)
   placements = planning.plan(change, entries)
   route = legs.route(placements, folders, review)

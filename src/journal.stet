@@ -6,14 +6,21 @@ import ./fingerprints { Digest }
 import ./legs { Leg }
 import ./mover
 import ./names
+import ./repeats { Departure }
 
 pub const path = ".follow/journal"
 
 // `legs` are those that aren't known to be finished.
 pub data Job { report: Text, review: Text, legs: List<Leg> }
 
-// The versions of the original that were last followed, and what's left to do.
-pub data Journal { before: Digest, after: Digest, unfinished: Job? }
+// The versions of the original that were last followed, what's left to do, and which pages left
+// their places.
+pub data Journal {
+  before: Digest,
+  after: Digest,
+  unfinished: Job?,
+  departures: List<Departure> = [],
+}
 
 pub Journal is Bytes { is_saved = true }
 
@@ -44,7 +51,12 @@ pub fn Journal.finish(self, top: io.Folder) -> List<Text> {
 }
 
 fn Journal.save(self, top: io.Folder, take unfinished: Job?) {
-  top.save(path, bytes.encode(Journal { before: @before, after: @after, unfinished }))
+  top.save(path, bytes.encode(Journal {
+    before: @before,
+    after: @after,
+    unfinished,
+    departures: @departures,
+  }))
 }
 
 // The review folder is gone by now, unless something is held in it.

@@ -1,4 +1,5 @@
 // These tests run the real main on a simulated machine.
+import codec
 import file_details
 import sim
 import server/scenarios {
@@ -160,6 +161,52 @@ test "the next reorganization can't start from the last one's BEFORE" with scena
     expect whereabouts() == after_swap
     expect run_command("apply new newer eu").exit_code == 0
     expect read_file("eu/y/g") == "d/g"
+  })
+}
+
+fn with_shifted_chapters(scene: fn()) {
+  with_trees("ch1/index=AB ch2/index=CD", "ch2/index=AB ch3/index=CD", "ch1/index ch2/index", scene)
+}
+
+const after_shift: List<Text> = ["ch1/index>ch2/index", "ch2/index>ch3/index"]
+
+test "a second run moves nothing, even if the originals have been touched" with scenarios {
+  with_shifted_chapters(() => {
+    expect run_command("apply old new eu").exit_code == 0
+    old_changes = each("", ".DS_Store=S", "ch1/index=ABY ch2/index=CDZ")
+    new_changes = each("", ".DS_Store=S", "ch2/index=ABY ch3/index=CDZ")
+    write_original("old", old_changes)
+    write_original("new", new_changes)
+    result = run_command("apply old new eu")
+    if new_changes.is_empty() {
+      expect result.exit_code == 0 and result.stdout.contains("already followed")
+    } else {
+      expect result.exit_code == 1 and result.stderr.contains("has moved on from BEFORE")
+    }
+
+    expect whereabouts() == after_shift
+  })
+}
+
+test "the next reorganization is followed, even if the original was edited between" with scenarios {
+  with_shifted_chapters(() => {
+    expect run_command("apply old new eu").exit_code == 0
+    write_original("new", ".DS_Store=S ch2/index=ABY")
+    write_original("newer", "ch4/index=ABY ch2/index=CD")
+    expect run_command("apply new newer eu").exit_code == 0
+    expect whereabouts() == ["ch1/index>ch4/index", "ch2/index>ch2/index"]
+  })
+}
+
+test "a journal from before departures were recorded still stops a repeat" with scenarios {
+  with_trees("", "", "ch2/index.md ch3/index.md", () => {
+    for path in ["old/ch1", "new/ch2"] { write_file("{path}/index.md", "one\n") }
+    for path in ["old/ch2", "new/ch3"] { write_file("{path}/index.md", "two\n") }
+    write_file("old/.DS_Store", "stray")
+    saved = "83a7667bc704ef58200e8edff3fc94ae4f389a4cb68d621504814594890d61f78d1c3b382e3736545e"
+      + "58202ddee97fb7ba094fda89127edb4be3db7729499cbe91351657f12fcd61fe63f8e0"
+    write_file("eu/.follow/journal", codec.from_hex(saved) else panic("it's hex"))
+    expect run_command("apply old new eu").stdout.contains("already followed")
   })
 }
 

@@ -20,6 +20,15 @@ pub fn Manual.add(edit self, path: Str, take fingerprint: Fingerprint) {
 
 pub fn Manual.paths(self) -> List<Text> { @contents.flat_map(content => content.paths) }
 
+pub fn Manual.digests(self) -> Map<Text, Digest> {
+  var digests = Map<Text, Digest>()
+  for content in @contents {
+    for path in content.paths { digests[path] = content.fingerprint.digest }
+  }
+
+  digests
+}
+
 // Returns the files that hold exactly this content, which may be from another version.
 pub fn Manual.copies_of(self, content: Content) -> List<Text> {
   position = @positions.get(content.fingerprint.digest) else return []

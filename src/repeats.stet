@@ -1,0 +1,29 @@
+// Recognizes a BEFORE that the translation has already left behind, even if files have since been
+// added to it, removed from it or edited.
+import ./fingerprints { Digest }
+import ./manuals { Manual }
+import ./tracing { Reorganization }
+
+// A page of the original that lives on elsewhere, and what stood at its path in each version.
+pub data Departure { path: Text, leads: List<Text>, before: Digest, after: Digest? }
+
+// A dropped page isn't listed. Its translation went to review, where nothing moves again.
+pub fn departures(change: Reorganization, before: Manual, after: Manual) -> List<Departure> {
+  new_digests = after.digests()
+  before.digests().filter_map((path, digest) => {
+    leads = change.fates[path].leads()
+    if leads.is_empty() or leads == [path] { return none }
+    Departure { path, leads, before: digest, after: copy new_digests.get(path) }
+  })
+}
+
+// Whether a page that left in the last job is still at its old path in this BEFORE. A page that has
+// been edited is known by going the same way again.
+pub fn is_stale(last: [Departure], before: Manual, change: Reorganization) -> Bool {
+  digests = before.digests()
+  last.any(departure => {
+    digest = digests.get(departure.path) else return false
+    digest != departure.after
+      and (digest == departure.before or change.fates[departure.path].leads() == departure.leads)
+  })
+}
