@@ -8,7 +8,7 @@ import ./journal
 import ./mover
 
 // No file is changed or lost. These are the only ways in which the program changes the disk, and
-// only `save` and `remove` can harm a file that's already there.
+// only `set_metadata`, `save` and `remove` can harm a file that's already there.
 claim never uses files except [
   files.read,
   io.Folder.open_to_edit,
@@ -23,6 +23,10 @@ claim never uses files except [
   io.Folder.save,
   io.Folder.remove,
 ]
+
+// Owners and modes are only set on an open folder, and never on a file or by a path.
+claim never uses file_details.set_metadata except [mover.set_access]
+claim before file_details.set_metadata(_, path) { path.is_empty() }
 
 claim before io.Folder.save(_, path, _, _, _) { path == journal.path }
 

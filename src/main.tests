@@ -1,6 +1,7 @@
 // These tests run the real main on a simulated machine.
 import codec
 import file_details
+import io
 import sim
 import server/scenarios {
   CommandResult, check_concurrent, main_host, power_loss, read_file, remove_file, run_command,
@@ -271,6 +272,24 @@ test "a file that someone saves meanwhile is never overwritten" with scenarios {
 
     if has_saved {
       expect translated_files().map(file => file.from) == ["a", "draft"]
+    }
+  })
+}
+
+// Saves a private file in place of a folder, unless that's missing or has something in it.
+fn replace_empty_folder(path: Path) -> Bool {
+  if io.stat(path)?.kind != :folder or not io.remove_folder_if_empty(path) { return false }
+  io.save_private(path, "draft")
+  true
+}
+
+test "a file that someone puts in a new folder's place keeps its mode" with scenarios {
+  set_time_limit(120s)
+  with_trees("d/a=A", "x/a=A", "d/a", () => {
+    (_, has_replaced) =
+      apply_beside(() => replace_empty_folder("eu/x") catch e { panic("{e}") }) else return
+    if has_replaced {
+      expect file_details.metadata("eu/x", follow: false)?.mode == 0o600
     }
   })
 }

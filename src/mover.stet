@@ -1,7 +1,7 @@
 // Carries out one leg. Every step can be repeated, so a leg that was interrupted is just run again.
 import file_details
 import io
-import ./legs { Leg, NewFolder }
+import ./legs { Access, Leg, NewFolder }
 import ./names { Move }
 
 // Returns the moves whose file somebody else has removed. The rest are durable by then.
@@ -48,14 +48,21 @@ fn are_one_file(top: io.Folder, path: Str, other_path: Str) -> Bool {
     and file.is_same_file(other)
 }
 
+fn make_folder(top: io.Folder, folder: NewFolder) {
+  top.make_folders(folder.path, mode: folder.access.mode & 0o777, durable: false)
+
+  // Going by its name would change a file that someone had just put in the folder's place.
+  set_access(top.subfolder(folder.path), folder.access)
+}
+
 // Only root may give a folder away, and some disks have no owners or modes at all. What can't be
 // set is left as the system made it.
-fn make_folder(top: io.Folder, folder: NewFolder) {
-  NewFolder { path, access } = folder
-  top.make_folders(path, mode: access.mode & 0o777, durable: false)
-  if_permitted(() => file_details.set_metadata(top, path, user: access.user))
-  if_permitted(() => file_details.set_metadata(top, path, group: access.group))
-  if_permitted(() => file_details.set_metadata(top, path, mode: access.mode))
+fn set_access(folder: io.Folder, access: Access) {
+  claim never uses files except [file_details.set_metadata]
+
+  if_permitted(() => file_details.set_metadata(folder, user: access.user))
+  if_permitted(() => file_details.set_metadata(folder, group: access.group))
+  if_permitted(() => file_details.set_metadata(folder, mode: access.mode))
 }
 
 fn if_permitted(change: fn() fails io.Error) {
