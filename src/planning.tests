@@ -1,4 +1,6 @@
+import ./legs
 import ./samples { manual }
+import ./stories { Plot }
 
 // Returns what happens to each entry: "old>new", "old" if it stays, or "old:reason" if it's held.
 fn planned(before: Str, after: Str, entries: Str) -> Text {
@@ -131,4 +133,11 @@ test "pages and extras go where a plain reading of the spec puts them" (pages: P
   }
 
   expect destinations(tracing.learn(manual(before), manual(after)), entries) == expected
+}
+
+test "through splits, merges and clashes, each entry ends where the story says" (plot: Plot) {
+  story = stories.tell(plot)
+  placements = plan(tracing.learn(manual(story.before), manual(story.after)), story.entries())
+  expect placements.map(placement => (placement.from, legs.final_path(placement, "_review/1")))
+    == story.endings
 }
