@@ -11,6 +11,7 @@ import ./names { Move }
 import ./legs
 import ./planning
 import ./samples
+import ./stories { Plot, Story }
 import ./tracing
 
 // The originals are written as for `samples.pages`. Each translated file holds its first path.
@@ -370,5 +371,97 @@ test "whatever the trees, every file arrives where the plan says" (
   with_trees(original_of(before), original_of(after), entries.join(" "), () => {
     expect run_command("apply old new eu").stderr == ""
     expect whereabouts() == expected
+  })
+}
+
+// Each file holds its first path. One that's named "link" is a symbolic link to that instead.
+fn with_story(story: Story, scene: fn()) {
+  with_trees(story.before, story.after, "", () => {
+    for top in ["old", "new", "eu"] {
+      io.make_folders("./{top}") catch e { panic("{e}") }
+    }
+
+    for path in story.entries() {
+      write_entry(path) catch e { panic("{e}") }
+    }
+
+    scene()
+  })
+}
+
+fn write_entry(path: Str) {
+  top = io.Folder.open_to_edit("eu")
+  if path.ends_with("/") { return top.make_folders(names.parent(path)) }
+  if not path.ends_with("link") { return write_file("eu/{path}", path) }
+
+  if path.has('/') { top.make_folders(names.parent(path)) }
+  file_details.make_symlink_below(top, path, path)
+  top.sync(names.parent(path))
+}
+
+// Describes all that's in the translation, apart from the journal and the latest report.
+fn survey(report: Str = "_review/1/report.txt") -> List<Text> {
+  {
+    top = io.Folder.open_to_read("eu")
+    top
+      .walk(enter: path => path != ".follow")
+      .filter(entry => entry.name != ".follow" and entry.name != report)
+      .map(entry => match entry.stat.kind {
+        :folder => "{entry.name}/"
+        :link => "{entry.name} links to {file_details.link_target_in(top, entry.name).utf8_lossy()}"
+        else => "{entry.name} holds {top.read(entry.name).utf8_lossy()}"
+      })
+      .sorted()
+  } catch e {
+    panic("{e}")
+  }
+}
+
+// Returns how `survey` ends the line for a file or a link, wherever that is now.
+fn identity(first_path: Str) -> Text {
+  if first_path.ends_with("link") { " links to {first_path}" } else { " holds {first_path}" }
+}
+
+fn Story.last_survey(self) -> List<Text> {
+  var lines = Set<Text>()
+  for (from, to) in @endings {
+    lines.extend(stories.folders_above(to)[1..])
+    if not from.ends_with("/") { lines.add(to + identity(from)) }
+  }
+
+  lines.keys().sorted()
+}
+
+fn original_files() -> Map<Text, List<u8>> {
+  var files = all_files()
+  files.retain((path, _) => not path.starts_with("eu/"))
+  files
+}
+
+test "every file, link and folder ends where the story says" (plot: Plot) with scenarios {
+  set_time_limit(120s)
+  story = stories.tell(plot)
+  with_story(story, () => {
+    (originals, untouched) = (original_files(), survey())
+    planned = run_command("plan old new eu")
+    expect survey() == untouched and not has_folder("eu/.follow")
+    expect run_command("apply old new eu") == CommandResult { stdout: planned.stdout }
+    expect survey() == story.last_survey()
+    expect original_files() == originals
+  })
+}
+
+test "whatever the story, a stray file doesn't make the job run again" (
+  plot: Plot,
+  is_in_both: Bool,
+) with scenarios {
+  set_time_limit(120s)
+  story = stories.tell(plot)
+  with_story(story, () => {
+    expect run_command("apply old new eu").exit_code == 0
+    write_file("old/.DS_Store", "one stray")
+    if is_in_both { write_file("new/.DS_Store", "another") }
+    _ = run_command("apply old new eu")
+    expect survey() == story.last_survey()
   })
 }
