@@ -399,13 +399,13 @@ fn write_entry(path: Str) {
   top.sync(names.parent(path))
 }
 
-// Describes all that's in the translation, apart from the journal and the latest report.
-fn survey(report: Str = "_review/1/report.txt") -> List<Text> {
+// Describes all that's in the translation, apart from the journal and the reports.
+fn survey() -> List<Text> {
   {
     top = io.Folder.open_to_read("eu")
     top
       .walk(enter: path => path != ".follow")
-      .filter(entry => entry.name != ".follow" and entry.name != report)
+      .filter(entry => entry.name != ".follow" and not entry.name.ends_with("/report.txt"))
       .map(entry => match entry.stat.kind {
         :folder => "{entry.name}/"
         :link => "{entry.name} links to {file_details.link_target_in(top, entry.name).utf8_lossy()}"
@@ -464,4 +464,83 @@ test "whatever the story, a stray file doesn't make the job run again" (
     _ = run_command("apply old new eu")
     expect survey() == story.last_survey()
   })
+}
+
+// Runs `apply` under faults, `tries` times over, and then lets it finish.
+fn check_recovery(story: Story, tries: Int = 1, review: Str = "_review/1") {
+  report = "{review}/report.txt"
+  (originals, plan) = (original_files(), run_command("plan old new eu").stdout)
+  files = story.entries().filter(path => not path.ends_with("/"))
+  for _ in 0..tries {
+    result = simulate(() => run_command("apply old new eu"))
+    lines = survey()
+    for path in files { expect lines.any(line => line.ends_with(identity(path))) }
+    if result.exit_code == 0 { expect lines == story.last_survey() }
+  }
+
+  expect run_command("apply old new eu").exit_code == 0
+  power_loss()
+  expect survey() == story.last_survey()
+  is_anything_held = story.endings.any(((_, to)) => names.is_within(to, review))
+  expect read_file("eu/{report}") == if is_anything_held { plan } else { none }
+  expect original_files() == originals
+}
+
+test "whatever fails, a file and a folder can take each other's names" with scenarios {
+  set_time_limit(120s)
+  story = Story {
+    before: "c=A d/index=B",
+    after: "c/index=A d=B",
+    endings: [("c", "c/index"), ("d/index", "d")],
+  }
+
+  with_story(story, () => check_recovery(story))
+}
+
+test "whatever fails, links and empty folders arrive" with scenarios {
+  set_time_limit(120s)
+  story = Story {
+    before: "d/link=A e/1=B",
+    after: "x/link=A",
+    endings: [("d/link", "x/link"), ("d/todo/", "x/todo/"), ("e/", "_review/1/unplaced/e/")],
+  }
+
+  with_story(story, () => check_recovery(story))
+}
+
+test "whatever fails, an earlier job's review is left alone" with scenarios {
+  set_time_limit(120s)
+  earlier = Story {
+    before: "a=A b=B c=C",
+    after: "a=B b=C",
+    endings: [("a", "_review/1/dropped/a"), ("b", "a"), ("c", "b")],
+  }
+
+  // Like the earlier job, the next one drops a and moves b into its place.
+  both = Story {
+    before: "a=A b=B c=C",
+    after: "a=C",
+    endings: [("a", "_review/1/dropped/a"), ("b", "_review/2/dropped/a"), ("c", "a")],
+  }
+
+  with_story(earlier, () => {
+    report = run_command("apply old new eu").stdout
+    for path in ["old/c", "new/b"] { remove_file(path) }
+    write_original("old", earlier.after)
+    write_original("new", both.after)
+    check_recovery(both, review: "_review/2")
+    expect read_file("eu/_review/1/report.txt") == report
+  })
+}
+
+test "whatever fails, and fails again during the recovery, a swap is made once" with scenarios {
+  set_time_limit(120s)
+  story = Story { before: "a=A b=B", after: "a=B b=A", endings: [("a", "b"), ("b", "a")] }
+  with_story(story, () => check_recovery(story, tries: 2))
+}
+
+test "whatever the story and whatever fails, the job is finished" (plot: Plot) with scenarios {
+  set_time_limit(120s)
+  story = stories.tell(plot)
+  with_story(story, () => check_recovery(story))
 }
