@@ -29,6 +29,9 @@ Extras
 - A file that's already at a path that only the new original has stays, and so do the extras in a new folder around it.
 - An extra gives way to a page, and isn't carried onto a path of the new original. Of extras that want the same place, only one that's already there gets it.
 
+The report
+- A folder move is printed only if some page of the original went to the folder that it names, even under a new name, and the moves further up don't already say so.
+
 The disk
 - Symbolic links are moved and never followed. Pipes and empty folders are carried like files, and a folder that the moves leave empty is removed.
 - `.git`, `.hg` and `.svn` are ignored in the original, and are each one extra in the translation. `_review` and `.follow` are ignored at the top of every tree.

@@ -6,8 +6,9 @@ import ./votes { Poll, Vote, majority }
 pub data Trail { from: Text, to: List<Text> }
 
 pub type FolderMoves {
-  // The moves that the move of no folder further up explains, parents first.
-  pub readonly rules: List<Move>,
+  // The moves that a reader needs, parents first. Some file took each of them, and none follows
+  // from the move of a folder further up.
+  pub readonly rules: Map<Text, Text>,
   destinations: Map<Text, Text>,
   neighbors: Map<Text, Poll>,
 }
@@ -19,9 +20,13 @@ type Children {
   scattered_folders: Size = 0,
 }
 
+// A folder's move that the move of its parent doesn't explain.
+type Candidate { to: Text, was_taken: Bool = false }
+
 pub fn learn(trails: [Trail]) -> FolderMoves {
   tree = children_by_folder(trails)
-  var moves = FolderMoves { rules: [], destinations: Map(), neighbors: Map() }
+  var moves = FolderMoves { rules: Map(), destinations: Map(), neighbors: Map() }
+  var candidates = Map<Text, Candidate>()
   for folder in tree.keys().sorted() {
     children = tree[folder]
     var votes = children.votes(folder)
@@ -31,7 +36,12 @@ pub fn learn(trails: [Trail]) -> FolderMoves {
 
     inherited: Text = if folder.is_empty() { "" } else { moves.predict(folder) }
     destination = majority(votes) else inherited
-    if destination != inherited { moves.rules.push(Move { from: folder, to: destination }) }
+    if destination != inherited { candidates[folder] = Candidate { to: destination } }
+    if children.file_votes.has(:folder(destination)) {
+      nearest = names.nearest_folder("{folder}/", above => candidates.has(above))
+      if edit candidates.get(nearest) is some(candidate) { candidate.was_taken = true }
+    }
+
     moves.destinations[folder] = destination
     moves.neighbors[folder] = if not children.file_votes.is_empty() {
       Poll(children.file_votes)
@@ -42,10 +52,22 @@ pub fn learn(trails: [Trail]) -> FolderMoves {
     }
   }
 
+  for folder, candidate in candidates {
+    inherited: Text = if folder.is_empty() { "" } else { moves.by_rules(folder) }
+    if candidate.was_taken and candidate.to != inherited { moves.rules[folder] = candidate.to }
+  }
+
   moves
 }
 
 // Returns where the rules alone would put a path.
+pub fn FolderMoves.by_rules(self, path: Str) -> Text {
+  folder = names.nearest_folder(path, above => @rules.has(above))
+  names.rebase(path, folder, @rules.get(folder) else return path)
+}
+
+// Returns where a path would go with its folder. Unlike the rules, this also knows of the folders
+// that only seem to have moved because their subfolders did.
 pub fn FolderMoves.predict(self, path: Str) -> Text {
   folder = names.nearest_folder(path, above => @destinations.has(above))
   names.rebase(path, folder, @destinations[folder])

@@ -7,7 +7,7 @@ fn learned(trails: Str) -> FolderMoves {
 }
 
 fn rules(trails: Str) -> Text {
-  learned(trails).rules.map(rule => "{rule.from}>{rule.to}").join(" ")
+  learned(trails).rules.map((from, to) => "{from}>{to}").join(" ")
 }
 
 test "a tree that didn't change needs no rules" {
@@ -27,14 +27,21 @@ test "a subfolder that went its own way gets its own rule, however large it is" 
 
 test "renamed files and subfolders still show where their folder went" {
   expect rules("a/1>x/one a/2>x/two") == "a>x"
-  expect rules("a/b/1>x/c/1") == "a>x a/b>x/c"
+  expect learned("a/b/1>x/c/1").predict("a/g") == "x/g"
 }
 
 test "folders can swap, merge, or be emptied into their parent" {
   expect rules("a/1>b/1 b/2>a/2") == "a>b b>a"
   expect rules("a/1>x/1 b/2>x/2") == "a>x b>x"
   expect rules("a/b/1>a/1") == "a/b>a"
-  expect rules("a/b/1>x/1 a/c/2>x/2") == "a>x a/b>x a/c>x"
+  expect rules("a/b/1>x/1 a/c/2>x/2") == "a/b>x a/c>x"
+  expect learned("a/b/1>x/1 a/c/2>x/2").predict("a/g") == "x/g"
+}
+
+test "a move that no file took isn't a rule" {
+  expect rules("a/b/1>x/c/1") == "a/b>x/c"
+  expect rules("a/b/c/1>x/1") == "a/b/c>x"
+  expect rules("a/b/1>x/d/1 a/c/2>x/e/2 a/f/3>a/f/3") == "a/b>x/d a/c>x/e"
 }
 
 test "the whole tree can move down or up" {

@@ -9,19 +9,19 @@ pub fn describe(moves: FolderMoves, placements: [Placement], review: Str) -> Tex
     from = placement.from
     if placement.destination() == from {
       staying += 1
-      if moves.predict(from) != from { exceptions.push("{from} stays") }
+      if moves.by_rules(from) != from { exceptions.push("{from} stays") }
       continue
     }
 
     match placement.outcome {
       :kept => {}
-      :traced(to) => if moves.predict(from) != to { exceptions.push("{from} -> {to}") }
+      :traced(to) => if moves.by_rules(from) != to { exceptions.push("{from} -> {to}") }
       :carried(to) => extras.push("{from} -> {or_top(to)}")
       :held(reason) => held.push("{from}: {explain(reason)}")
     }
   }
 
-  rules = moves.rules.map(rule => "{folder_name(rule.from)} -> {folder_name(rule.to)}")
+  rules = moves.rules.map((from, to) => "{folder_name(from)} -> {folder_name(to)}")
   moving = placements.size - staying - held.size
   section("Folder moves", rules)
     + section("Exceptions", exceptions)

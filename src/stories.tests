@@ -39,7 +39,13 @@ pub data Plot { pages: Pages, folder_moves: [Folder; 6], additions: Additions, e
 
 // The originals are written as for `samples.pages`. `endings` has each entry of the translation, in
 // order, with the path that it should end at.
-pub data Story { before: Text, after: Text, endings: List<(Text, Text)> }
+// `trails` has each old page that lives on, with the new files that have its text.
+pub data Story {
+  before: Text,
+  after: Text,
+  endings: List<(Text, Text)>,
+  trails: List<(Text, List<Text>)> = [],
+}
 
 pub fn Story.entries(self) -> List<Text> { @endings.map(((from, _)) => from) }
 
@@ -66,6 +72,9 @@ pub fn tell(plot: Plot) -> Story {
     before: listing(original.before),
     after: listing(original.after),
     endings: (page_endings + original.place(extras, pages.map(page => page.ending))).sorted(),
+    trails: original.old_pages
+      .filter(page => not page.heirs.is_empty())
+      .map(page => (page.path, page.heirs)),
   }
 }
 
