@@ -102,6 +102,11 @@ fn follow(fate: Fate) -> Outcome {
 
 // An extra's neighbors are in the nearest folder above it that the old original has.
 fn home_folder(change: Reorganization, path: Str) -> Text {
+  claim result.is_empty() or (names.is_below(path, result) and change.old_folders.has(result))
+  claim every folder in change.old_folders {
+    if names.is_below(path, folder) { folder.size <= result.size }
+  }
+
   names.nearest_folder(path, folder => change.old_folders.has(folder))
 }
 
