@@ -1,7 +1,10 @@
 // Decides where each entry of the translation goes. An extra is one that the old original lacks.
-import ./names
+import ./names { clash, is_below }
+import ./spaces { Space }
 import ./tracing { Fate, Reorganization }
 import ./votes { has_majority }
+
+part planning_rules, proofs/planning
 
 pub data Placement { from: Text, outcome: Outcome }
 
@@ -29,48 +32,56 @@ pub fn Placement.destination(self) -> Text? {
   }
 }
 
-// A page goes where its original was traced to, and is held if that wasn't traced.
-spec fn obeys_fate(change: Reorganization, placement: Placement) -> Bool {
-  match change.fates.get(placement.from) {
-    some(:traced(to)) => placement.outcome is :traced(destination) and destination == to
-    some(_) => placement.outcome is :held(_)
-    none => placement.outcome is not :traced(_)
-  }
-}
-
-// An extra that has neighbors is only ever carried to where most of them went, and only counts as
-// scattered if there's no such folder.
-spec fn obeys_neighbors(change: Reorganization, placement: Placement) -> Bool {
-  home = home_folder(change, placement.from)
-  poll = change.folder_moves.neighbors_in(home) else return true
-  match placement.outcome {
-    :carried(to) => poll.winner is some(folder)
-      and has_majority(poll.votes, :folder(folder))
-      and to == names.rebase(placement.from, home, folder)
-    :held(:scattered) => every folder: Text { not has_majority(poll.votes, :folder(folder)) }
-    else => true
-  }
-}
-
 pub fn plan(change: Reorganization, entries: [Text]) -> List<Placement> {
   claim result.size == entries.size
   claim every i in 0..entries.size { result[i].from == entries[i] }
   claim every placement in result { obeys_fate(change, placement) }
-  claim every placement in result { obeys_neighbors(change, placement) }
-
-  pages = Space(entries.filter_map(path => traced_path(change, path)))
-  head_start = HeadStart(change, entries, pages)
-  wishes = entries.map(path => Placement { from: path, outcome: wish(change, head_start, path) })
+  claim every placement in result { obeys_neighbors(change, entries, placement) }
+  claim every i in 0..result.size { is_rightly_blocked(change, entries, result, i) }
 
   // An extra that has given way to a page is no longer in the way of other extras.
+  settle_rivals(contenders(change, entries))
+}
+
+// Returns where each entry would go if only pages could be in its way.
+fn contenders(change: Reorganization, entries: [Text]) -> List<Placement> {
+  claim result.size == entries.size
+  claim every i in 0..entries.size { result[i].from == entries[i] }
+  claim every placement in result { obeys_fate(change, placement) }
+  claim every placement in result { obeys_neighbors(change, entries, placement) }
+  claim every placement in result { respects_pages(change, entries, placement) }
+
+  pages = Space(entries.filter_map(path => traced_path(change, path)))
+  prove every path: Text {
+    pages.has_clash(path) == is_in_a_pages_way(change, entries, path)
+  }
+
   original = Space(change.new_files.keys())
-  contenders = wishes.map(
-    placement => placement.hold_if(to => yields_to_page(placement.from, to, pages, original))
-  )
-  everyone = Space(contenders.filter_map(placement => placement.destination()))
-  contenders.map(
-    placement => placement.hold_if(to => yields_to_extra(placement.from, to, everyone))
-  )
+  head_start = HeadStart(change, entries, pages)
+  entries.map(path => {
+    placement = Placement { from: path, outcome: wish(change, entries, head_start, path) }
+    placement.hold_if(to => yields_to_page(path, to, pages, original))
+  })
+}
+
+fn settle_rivals(placements: [Placement]) -> List<Placement> {
+  claim result.size == placements.size
+  claim every i in 0..result.size { is_settled(placements, i, result[i]) }
+
+  everyone = Space(placements.filter_map(placement => placement.destination()))
+  List.filled_by(placements.size, i => settle(placements, i, everyone))
+}
+
+fn settle(placements: [Placement], at: Size, everyone: Space) -> Placement {
+  proved require at < placements.size
+  proved require everyone.paths == placements.filter_map(placement => placement.destination())
+  claim is_settled(placements, at, result)
+
+  proof if placements[at].outcome is :carried(to) {
+    rivals_are_counted(placements, everyone.paths, at, to)
+  }
+
+  placements[at].hold_if(to => yields_to_extra(placements[at].from, to, everyone))
 }
 
 fn traced_path(change: Reorganization, path: Str) -> Text? {
@@ -78,7 +89,12 @@ fn traced_path(change: Reorganization, path: Str) -> Text? {
 }
 
 // Returns where an entry would go if no other were in its way.
-fn wish(change: Reorganization, head_start: HeadStart, path: Str) -> Outcome {
+fn wish(change: Reorganization, entries: [Text], head_start: HeadStart, path: Str) -> Outcome {
+  proved require head_start.is_for(change, entries)
+  claim result is not :held(:blocked(_))
+  claim obeys_fate(change, Placement { from: path, outcome: result })
+  claim obeys_neighbors(change, entries, Placement { from: path, outcome: result })
+
   if change.fates.get(path) is some(fate) { return follow(fate) }
 
   home = home_folder(change, path)
@@ -124,6 +140,12 @@ fn place_orphan(change: Reorganization, path: Str, home: Str) -> Outcome {
 type HeadStart { files: Set<Text>, folders: Set<Text> }
 
 fn HeadStart.new(change: Reorganization, entries: [Text], pages: Space) -> HeadStart {
+  proved require every path: Text {
+    pages.has_clash(path) == is_in_a_pages_way(change, entries, path)
+  }
+
+  claim result.is_for(change, entries)
+
   files = entries.filter(
     path => change.new_files.has(path) and not change.fates.has(path) and not pages.is_taken(path)
   )
@@ -134,26 +156,9 @@ fn HeadStart.new(change: Reorganization, entries: [Text], pages: Space) -> HeadS
 }
 
 fn HeadStart.has(self, path: Str) -> Bool {
+  claim result == (@files.has(path) or any folder in @folders { is_below(path, folder) })
+
   @files.has(path) or names.ancestors(path).any(folder => @folders.has(folder))
-}
-
-// The names that some entries take up, and how many of them want each file's name.
-type Space { files: Map<Text, Int>, folders: Set<Text> }
-
-fn Space.new(paths: [Text]) -> Space {
-  var files = Map<Text, Int>()
-  for path in paths {
-    if not names.is_empty_folder(path) { files.increment(path) }
-  }
-
-  Space { files, folders: names.folders_of(paths) }
-}
-
-// `own_claims` is how many of the entries are the one that's asking.
-fn Space.is_taken(self, path: Str, own_claims: Int = 0) -> Bool {
-  (@files.get(path) else 0) > own_claims
-    or @folders.has(path)
-    or names.ancestors(path).any(folder => @files.has(folder))
 }
 
 // An extra that moves mustn't even pose as the translation of a page that nobody has translated.
