@@ -38,6 +38,10 @@ pub fn plan(change: Reorganization, entries: [Text]) -> List<Placement> {
   claim every placement in result { obeys_fate(change, placement) }
   claim every placement in result { obeys_neighbors(change, entries, placement) }
   claim every i in 0..result.size { is_rightly_blocked(change, entries, result, i) }
+  claim every placement in result { is_harmless(change, placement) }
+  claim every one in result {
+    every other in result { are_apart(one, other) }
+  }
 
   // An extra that has given way to a page is no longer in the way of other extras.
   settle_rivals(contenders(change, entries))

@@ -96,3 +96,23 @@ spec fn meets_page(change: Reorganization, entries: [Text], from: Str, to: Str) 
   if to == from { return is_in_a_pages_way(change, entries, to) }
   any page in change.new_files { clash(to, page) }
 }
+
+// An extra that moves never poses as a page, and never lands in the program's own folders.
+spec fn is_harmless(change: Reorganization, placement: Placement) -> Bool {
+  :carried(to) = placement.outcome else return true
+  to == placement.from
+    or (not names.is_reserved(to) and every page in change.new_files { not clash(to, page) })
+}
+
+// Two entries that could both be on the disk before still can. Of two pages, this only says that
+// their paths differ. Neither is below the other because both paths were found in the new original.
+pub spec fn are_apart(one: Placement, other: Placement) -> Bool {
+  if one.from == other.from or clash(one.from, other.from) { return true }
+  to = one.destination() else return true
+  other_to = other.destination() else return true
+  if one.outcome is :traced(_) and other.outcome is :traced(_) {
+    to != other_to
+  } else {
+    not clash(to, other_to)
+  }
+}

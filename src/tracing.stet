@@ -21,13 +21,27 @@ pub fn Fate.leads(self) -> List<Text> {
 }
 
 // All that was learned from the original. Every old file has a fate.
-pub data Reorganization {
-  fates: Map<Text, Fate>,
-  folder_moves: FolderMoves,
-  old_folders: Set<Text>,
-  new_files: Set<Text>,
-  new_folders: Set<Text>,
+pub type Reorganization {
+  pub readonly fates: Map<Text, Fate>,
+  pub readonly folder_moves: FolderMoves,
+  pub readonly old_folders: Set<Text>,
+  pub readonly new_files: Set<Text>,
+  pub readonly new_folders: Set<Text>,
 }
+  // No two old files are traced to one new file.
+  claim every path, fate in @fates {
+    every other_path, other in @fates {
+      if fate is :traced(to) and other is :traced(other_to) and to == other_to {
+        path == other_path
+      }
+    }
+  }
+  claim every folder: Text {
+    @old_folders.has(folder) == any path, _ in @fates { names.is_below(path, folder) }
+  }
+  claim every folder: Text {
+    @new_folders.has(folder) == any path in @new_files { names.is_below(path, folder) }
+  }
 
 pub fn learn(before: Manual, after: Manual) -> Reorganization {
   families = kinship.families(before, after)
@@ -38,14 +52,7 @@ pub fn learn(before: Manual, after: Manual) -> Reorganization {
   pairs.match_merges(families)
   pairs.match_rewrites(families, new_paths)
 
-  var fates = Map<Text, Fate>()
-  for family in families {
-    leftover = pairs.leftover_fate(family)
-    for path in family.members {
-      fates[path] = if pairs.new_paths.get(path) is some(to) { :traced(to) } else { leftover }
-    }
-  }
-
+  fates = pairs.fates(families)
   Reorganization {
     folder_moves: folder_moves.learn(fates.map((from, fate) => Trail { from, to: fate.leads() })),
     old_folders: names.folders_of(fates.keys()),
@@ -57,6 +64,10 @@ pub fn learn(before: Manual, after: Manual) -> Reorganization {
 
 // The old and new files that have been matched so far, one to one.
 type Pairs { new_paths: Map<Text, Text> = Map(), taken: Set<Text> = Set() }
+  claim every _, to in @new_paths { @taken.has(to) }
+  claim every from, to in @new_paths {
+    every other_from, other_to in @new_paths { to != other_to or from == other_from }
+  }
 
 fn Pairs.add(edit self, from: Str, to: Str) {
   require not @new_paths.has(from) and not @taken.has(to)
@@ -146,8 +157,26 @@ fn Pairs.match_by(
   }
 }
 
+fn Pairs.fates(self, families: [Family]) -> Map<Text, Fate> {
+  claim every path, fate in result {
+    if fate is :traced(to) { @new_paths.get(path) == to }
+  }
+
+  var fates = Map<Text, Fate>()
+  for family in families {
+    leftover = @leftover_fate(family)
+    for path in family.members {
+      fates[path] = if @new_paths.get(path) is some(to) { :traced(to) } else { leftover }
+    }
+  }
+
+  fates
+}
+
 // Returns the fate of a family's unmatched members.
 fn Pairs.leftover_fate(self, family: Family) -> Fate {
+  claim result is not :traced(_)
+
   if family.is_blank { return :dropped }
   own = Set.of(family.members.filter_map(path => copy @new_paths.get(path)))
   var others = family.successors.filter(path => not own.has(path)).sorted()
