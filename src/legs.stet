@@ -6,6 +6,8 @@
 import ./names { Move }
 import ./planning { Placement, Reason }
 
+part legs_rules
+
 pub type Mode = Int where 0 <= it <= 0o7777
 pub type OwnerId = Int where 0 <= it < 0xffff_ffff
 pub data Access { mode: Mode, user: OwnerId, group: OwnerId }
@@ -16,6 +18,13 @@ pub data Leg { new_folders: List<NewFolder>, renames: List<Move>, vacated_folder
 
 // `existing` has the translation's folders, including its top. Returns no legs if nothing moves.
 pub fn route(placements: [Placement], existing: Map<Text, Access>, review: Str) -> List<Leg> {
+  claim result.size == if placements.any(placement => is_moving(placement, review)) { 2 } else { 0 }
+  claim if result is [gathering, placing] {
+    gathers(gathering, placements, review) and places(placing, placements, review)
+  }
+
+  claim every leg in result { spares_needed_folders(leg, placements, review) }
+
   journeys =
     placements.map(placement => Move { from: placement.from, to: final_path(placement, review) })
   moves = journeys.filter(move => move.from != move.to)
@@ -32,6 +41,8 @@ pub fn route(placements: [Placement], existing: Map<Text, Access>, review: Str) 
 }
 
 pub fn final_path(placement: Placement, review: Str) -> Text {
+  claim result == last_path(placement, review)
+
   match placement.outcome {
     :traced(to) | :carried(to) => to
     :kept => placement.from
@@ -50,6 +61,9 @@ fn pile(reason: Reason) -> Text {
 
 // An empty folder needs no rename: it's made in one place and removed in the other.
 fn Leg.new(moves: [Move], take new_folders: List<NewFolder>, needed: Set<Text>) -> Leg {
+  claim result.renames == moves.filter(move => not names.is_empty_folder(move.from))
+  claim every folder in result.vacated_folders { not needed.has(folder) }
+
   sources = names.folders_of(moves.map(move => move.from))
   Leg {
     new_folders,
