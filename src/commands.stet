@@ -34,6 +34,8 @@ pub fn plan(paths: Trees) -> Text {
 }
 
 pub fn apply(paths: Trees) -> Text {
+  claim before Journal.finish(finished, _) { last next_journal returned next and finished == next }
+
   paths.check_apart()
   top = io.Folder.open_to_edit(paths.translation)
   _lock = top.lock()
@@ -50,6 +52,33 @@ pub fn apply(paths: Trees) -> Text {
 
 // A half-moved tree mirrors neither original, so an interrupted job is never planned afresh.
 fn next_journal(paths: Trees, top: io.Folder) -> Journal {
+  // After an earlier job, a new one is only planned if that one is finished, neither original is
+  // the one that it had, and none of its pages is still in its old place.
+  claim before new_job(_, _, _) {
+    last journal.load returned saved
+      and if saved is some(earlier) {
+        earlier.unfinished is none
+          and (any trees.read_original(path) returned manual {
+            path == paths.before and manual.digest() != earlier.before
+          })
+          and (any trees.read_original(path) returned manual {
+            path == paths.after and manual.digest() != earlier.after
+          })
+          and repeats.is_stale(earlier.departures) returned false
+      } else {
+        true
+      }
+  }
+
+  claim if succeeds {
+    last journal.load returned saved
+      and if saved is some(earlier) and earlier.unfinished is not none {
+        result == earlier
+      } else {
+        true
+      }
+  }
+
   saved = journal.load(top)
   if saved is some(last) and last.unfinished is not none {
     Log.line(
@@ -79,6 +108,12 @@ fn next_journal(paths: Trees, top: io.Folder) -> Journal {
 }
 
 fn new_job(change: Reorganization, top: io.Folder, top_path: Path) -> Job {
+  claim if succeeds {
+    any trees.read_translation(_) returned found {
+      result.legs == legs.route(planning.plan(change, found.entries), found.folders, found.review)
+    }
+  }
+
   trees.Translation { entries, folders, review } = trees.read_translation(top)
   placements = planning.plan(change, entries)
   route = legs.route(placements, folders, review)

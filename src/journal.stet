@@ -35,6 +35,26 @@ pub fn load(top: io.Folder) -> Journal? {
 // Each leg is recorded before it starts, even if it was read from the disk, where a killed run may
 // not have synced it. To repeat the first leg after the second had begun would undo a swap.
 pub fn Journal.finish(self, top: io.Folder) -> List<Text> {
+  // The legs are made in order, each just after a record that it's the next.
+  claim before mover.travel(_, leg) {
+    @unfinished is some(job)
+      and job.legs.get(mover.travel.calls.size) == leg
+      and last Journal.save(_, _, recorded) returned _
+      and recorded is some(rest)
+      and rest.legs.first() == leg
+  }
+
+  // A record leaves out exactly the legs that have been made.
+  claim before Journal.save(_, _, recorded) {
+    mover.travel never failed
+      and mover.travel.calls.size <= legs_of(@unfinished).size
+      and legs_of(recorded) == legs_of(@unfinished)[mover.travel.calls.size..]
+  }
+
+  claim if succeeds {
+    last Journal.save(_, _, recorded) returned _ and recorded is none
+  }
+
   top.make_folders(names.journal_folder)
   var vanished = List<Text>()
   if @unfinished is some(job) {
@@ -48,6 +68,10 @@ pub fn Journal.finish(self, top: io.Folder) -> List<Text> {
 
   @save(top, none)
   vanished
+}
+
+spec fn legs_of(job: Job?) -> [Leg] {
+  if job is some(found) { found.legs } else { [] }
 }
 
 fn Journal.save(self, top: io.Folder, take unfinished: Job?) {

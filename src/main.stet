@@ -34,6 +34,12 @@ claim before io.Folder.remove(_, removed, _) {
   last mover.are_one_file(_, removed, _) returned true
 }
 
+// Files only move as part of a leg, and a leg is only made under the journal.
+claim never uses io.Folder.rename_new except [mover.rename]
+claim never uses io.Folder.remove except [mover.rename]
+claim never uses mover.rename except [mover.travel]
+claim never uses mover.travel except [journal.Journal.finish]
+
 // Rearranges a translation in the way that its original was rearranged.
 type Command =
   | plan(before: cli.File, after: cli.File, translation: cli.File)   // show what would move

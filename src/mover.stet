@@ -6,6 +6,14 @@ import ./names { Move }
 
 // Returns the moves whose file somebody else has removed. The rest are durable by then.
 pub fn travel(top: io.Folder, leg: Leg) -> List<Move> {
+  claim before rename(_, move) { leg.renames.has(move) }
+  claim before io.Folder.remove_folder_if_empty(_, folder, _) { leg.vacated_folders.has(folder) }
+  claim if succeeds {
+    every move in leg.renames {
+      rename(_, move) returned _ or io.Folder.exists(_, move.from) returned false
+    }
+  }
+
   targets = names.folders_of(
     leg.renames.map(move => move.to) + leg.new_folders.map(folder => "{folder.path}/")
   )
@@ -34,6 +42,15 @@ pub fn travel(top: io.Folder, leg: Leg) -> List<Move> {
 
 // A power cut, or a kill on NFS, can leave a file with both names. Then only the old one has to go.
 fn rename(top: io.Folder, move: Move) {
+  claim before io.Folder.rename_new(_, from, to, _, _) { from == move.from and to == move.to }
+  claim before io.Folder.remove(_, removed, _) {
+    removed == move.from and last are_one_file(_, move.from, move.to) returned true
+  }
+
+  claim if succeeds {
+    io.Folder.rename_new returned _ or io.Folder.remove returned _
+  }
+
   top.rename_new(move.from, move.to, durable: false) catch e {
     if e.reason is not :exists or not are_one_file(top, move.from, move.to) { fail e }
     top.sync(names.parent(move.to))
@@ -42,6 +59,14 @@ fn rename(top: io.Folder, move: Move) {
 }
 
 fn are_one_file(top: io.Folder, path: Str, other_path: Str) -> Bool {
+  claim if succeeds and result {
+    path != other_path and any io.Folder.stat(_, first) returned some(file) {
+      first == path and any io.Folder.stat(_, second) returned some(other) {
+        second == other_path and file.device == other.device and file.inode == other.inode
+      }
+    }
+  }
+
   path != other_path
     and top.stat(path) is some(file)
     and top.stat(other_path) is some(other)
