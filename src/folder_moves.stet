@@ -23,11 +23,28 @@ type Children {
 // A folder's move that the move of its parent doesn't explain.
 type Candidate { to: Text, was_taken: Bool = false }
 
+// One vote for each file that was directly in a folder, and lives on.
+pub spec fn votes_of_files(trails: [Trail], folder: Str) -> [Vote] {
+  trails.filter_map(trail => if names.parent(trail.from) == folder { trail.vote() } else { none })
+}
+
 pub fn learn(trails: [Trail]) -> FolderMoves {
+  claim every folder: Text {
+    votes = votes_of_files(trails, folder)
+    votes.is_empty() or (result.neighbors_in(folder) is some(poll) and poll.votes == votes)
+  }
+
   tree = children_by_folder(trails)
   var moves = FolderMoves { rules: Map(), destinations: Map(), neighbors: Map() }
   var candidates = Map<Text, Candidate>()
-  for folder in tree.keys().sorted() {
+  folders = tree.keys().sorted()
+  for at, folder in folders {
+    invariant every done in folders[..at] {
+      tree.get(done) is some(found)
+        and moves.neighbors.get(done) is some(poll)
+        and (found.file_votes.is_empty() or poll.votes == found.file_votes)
+    }
+
     children = tree[folder]
     var votes = children.votes(folder)
 
@@ -78,16 +95,27 @@ pub fn FolderMoves.predict(self, path: Str) -> Text {
 pub fn FolderMoves.neighbors_in(self, folder: Str) -> read Poll? { @neighbors.get(folder) }
 
 fn children_by_folder(trails: [Trail]) -> Map<Text, Children> {
+  claim has_file_votes(result, trails)
+
   var tree = Map<Text, Children>()
   tree[""] = Children {}
-  for trail in trails {
+  for at, trail in trails {
+    invariant has_file_votes(tree, trails[..at])
+
     vote = trail.vote() else continue
-    for folder in names.ancestors(trail.from) { _ = tree.get_or_insert(folder, Children {}) }
+    for folder in names.ancestors(trail.from) {
+      invariant has_file_votes(tree, trails[..at])
+
+      _ = tree.get_or_insert(folder, Children {})
+    }
+
     tree[names.parent(trail.from)].file_votes.push(vote)
   }
 
   // In this order, a folder comes after all that's in it.
   for folder in tree.keys().sorted().reversed() {
+    invariant has_file_votes(tree, trails)
+
     if folder.is_empty() { continue }
     destination = majority(tree[folder].votes(folder))
     edit siblings = tree[names.parent(folder)]
@@ -100,8 +128,21 @@ fn children_by_folder(trails: [Trail]) -> Map<Text, Children> {
   tree
 }
 
+spec fn has_file_votes(tree: Map<Text, Children>, trails: [Trail]) -> Bool {
+  every folder: Text {
+    votes = votes_of_files(trails, folder)
+    if tree.get(folder) is some(children) { children.file_votes == votes } else { votes.is_empty() }
+  }
+}
+
 // A file that was dropped went nowhere, and has no vote.
 fn Trail.vote(self) -> Vote? {
+  claim (result is none) == @to.is_empty()
+  claim every folder: Text {
+    (result == :folder(folder))
+      == (not @to.is_empty() and every path in @to { names.parent(path) == folder })
+  }
+
   folder = names.parent(try @to.first())
   if @to.all(path => names.parent(path) == folder) { :folder(folder) } else { :several }
 }

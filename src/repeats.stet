@@ -20,6 +20,15 @@ pub fn departures(change: Reorganization, before: Manual, after: Manual) -> List
 // Whether a page that left in the last job is still at its old path in this BEFORE. A page that has
 // been edited is known by going the same way again.
 pub fn is_stale(last: [Departure], before: Manual, change: Reorganization) -> Bool {
+  // A page that's still where it was is always noticed, and the last AFTER's own files never are.
+  claim if any page in last {
+    page.after != page.before and before.digests().get(page.path) == page.before
+  } {
+    result
+  }
+
+  claim if every page in last { before.digests().get(page.path) == page.after } { not result }
+
   digests = before.digests()
   last.any(departure => {
     digest = digests.get(departure.path) else return false

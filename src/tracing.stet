@@ -44,6 +44,12 @@ pub type Reorganization {
   }
 
 pub fn learn(before: Manual, after: Manual) -> Reorganization {
+  claim every folder: Text {
+    votes = folder_moves.votes_of_files(trails_of(result.fates), folder)
+    votes.is_empty()
+      or (result.folder_moves.neighbors_in(folder) is some(poll) and poll.votes == votes)
+  }
+
   families = kinship.families(before, after)
   new_paths = after.paths()
   var pairs = Pairs {}
@@ -54,12 +60,16 @@ pub fn learn(before: Manual, after: Manual) -> Reorganization {
 
   fates = pairs.fates(families)
   Reorganization {
-    folder_moves: folder_moves.learn(fates.map((from, fate) => Trail { from, to: fate.leads() })),
+    folder_moves: folder_moves.learn(trails_of(fates)),
     old_folders: names.folders_of(fates.keys()),
     fates,
     new_files: Set.of(new_paths),
     new_folders: names.folders_of(new_paths),
   }
+}
+
+fn trails_of(fates: Map<Text, Fate>) -> List<Trail> {
+  fates.map((from, fate) => Trail { from, to: fate.leads() })
 }
 
 // The old and new files that have been matched so far, one to one.
