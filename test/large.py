@@ -1,5 +1,5 @@
 #!/usr/bin/env python3
-"""Reorganizes a large manual whose every page was edited, and kills the run in each leg."""
+"""Reorganizes a large manual whose every page was edited, kills the run in each leg, and repeats it."""
 import os
 import random
 import subprocess
@@ -48,6 +48,12 @@ expected = make_trees()
 kill_once_there_is("eu/_review/1/moving/ch1/1.md")
 kill_once_there_is("eu/ch2/1.rst")
 subprocess.run(COMMAND, check=True, stdout=subprocess.DEVNULL)
+
+# With a stray file in each original, neither is quite the one that the journal recorded.
+write("old/.DS_Store", "one stray")
+write("new/.DS_Store", "another")
+again = subprocess.run(COMMAND, capture_output=True, text=True)
+assert again.returncode == 1 and "has moved on from BEFORE" in again.stderr, again
 
 os.remove("eu/.follow/journal")
 found = {str(path): path.read_text() for path in Path("eu").rglob("*") if path.is_file()}
