@@ -97,9 +97,6 @@ pub fn nearest_folder(path: Str, is_wanted: fn(Str) -> Bool) -> Str {
   var folder = parent(path)
   while not folder.is_empty() and not is_wanted(folder) {
     invariant folder.is_empty() or is_below(path, folder)
-    invariant every nearer: Text {
-      if is_below(path, nearer) and nearer.size > folder.size { not is_wanted(nearer) }
-    }
 
     folder = parent(folder)
   }

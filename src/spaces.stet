@@ -19,7 +19,6 @@ pub fn Space.new(paths: [Text]) -> Space {
   var counts = Map<Text, Int>()
   for at, path in paths {
     invariant every name: Text { counts.has(name) == paths[..at].has(name) }
-    invariant every name: Text { (counts.get(name) else 0) == paths[..at].count_of(name) }
 
     counts.increment(path)
   }

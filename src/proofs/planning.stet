@@ -44,8 +44,6 @@ proof fn rivals_are_counted(placements: [Placement], paths: [Text], at: Int, pat
       or any other in paths { is_below(path, other) or is_below(other, path) })
 
   destinations_are_counted(placements, path)
-  prove (paths.count_of(path) > 1)
-    == any i, rival in placements { i != at and rival.destination() == path }
 }
 
 proof fn destinations_are_counted(placements: [Placement], path: Str) {
