@@ -1,11 +1,15 @@
 // The rules that a plan is proved to obey.
 part of planning
 
-// A page goes where its original was traced to, and is held if that wasn't traced.
+// A page goes where its original was traced to, or else is held for its original's reason.
 spec fn obeys_fate(change: Reorganization, placement: Placement) -> Bool {
   match change.fates.get(placement.from) {
     some(:traced(to)) => placement.outcome is :traced(destination) and destination == to
-    some(_) => placement.outcome is :held(_)
+    some(:split(parts)) => placement.outcome is :held(:split(named)) and named == parts
+    some(:merged(into)) => placement.outcome is :held(:merged(named)) and named == into
+    some(:ambiguous(examples)) =>
+      placement.outcome is :held(:ambiguous(named)) and named == examples
+    some(:dropped) => placement.outcome is :held(:dropped)
     none => placement.outcome is not :traced(_)
   }
 }
