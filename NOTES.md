@@ -4,6 +4,7 @@
 - **What is a "clear majority"?** Taken to be more than half of the neighbors that still exist. A dropped page has no vote, so a glossary follows the one page that survives from its folder.
 - **Is the translation rearranged in place, or copied?** In place, with a command that only shows the plan.
 - **What about pages that were merged?** The spec names only split and dropped ones. The page that gave the most text follows the move, and the others are gathered for review.
+- **Is a command the same one if the originals have changed since?** Taken to be, as long as AFTER is the same or BEFORE still has the old layout. An edited page that would repeat its last move counts as the old layout, even if the authors really did make that move twice, since a refusal is easier to mend than a second move.
 
 ## Rules that must always hold
 1. None of my translated files is changed, overwritten or lost, even if the program is killed or the power fails.
