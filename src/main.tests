@@ -200,6 +200,49 @@ test "the next reorganization is followed, even if the original was edited betwe
   })
 }
 
+test "a job that moved nothing can be reverted" with scenarios {
+  with_trees("a=A b=B", "x/a=A b=B", "a", () => {
+    write_original("newer", "x/a=A y/b=B")
+    for operands in ["old new", "new newer"] {
+      expect run_command("apply {operands} eu").exit_code == 0
+    }
+
+    write_file("eu/y/b", "y/b")
+    expect run_command("apply newer new eu").exit_code == 0
+    expect whereabouts() == ["a>x/a", "y/b>b"]
+  })
+}
+
+test "a job that moved nothing isn't repeated on what was translated since" with scenarios {
+  with_trees("index=I 1=A 2=B", "index=I 2=A 3=B", "index", () => {
+    expect run_command("apply old new eu").exit_code == 0
+    write_file("eu/2", "2")
+    expect run_command("apply old new eu").stdout.contains("already followed")
+    expect whereabouts() == ["2>2", "index>index"]
+  })
+}
+
+test "a version that the authors went back to can be the next BEFORE" with scenarios {
+  with_trees("a=A b=B", "a=A", "a b", () => {
+    write_original("newer", "x/a=A x/b=B")
+    for operands in ["old new", "new old", "old newer"] {
+      expect run_command("apply {operands} eu").exit_code == 0
+    }
+
+    expect whereabouts() == ["a>x/a", "b>_review/1/dropped/b"]
+  })
+}
+
+test "a BEFORE can be used again if its last AFTER only edited and added" with scenarios {
+  with_shifted_chapters(() => {
+    expect run_command("apply old new eu").exit_code == 0
+    write_original("edited", "ch2/index=ABY ch3/index=CD news=N")
+    write_original("newer", "ch4/index=ABY ch3/index=CD news=N")
+    for after in ["edited", "newer"] { expect run_command("apply new {after} eu").exit_code == 0 }
+    expect whereabouts() == ["ch1/index>ch4/index", "ch2/index>ch3/index"]
+  })
+}
+
 test "a journal from before departures were recorded still stops a repeat" with scenarios {
   with_trees("", "", "ch2/index.md ch3/index.md", () => {
     for path in ["old/ch1", "new/ch2"] { write_file("{path}/index.md", "one\n") }
