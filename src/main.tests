@@ -509,6 +509,67 @@ test "whatever the story, a stray file doesn't make the job run again" (
   })
 }
 
+// Two pages share three paths, so that they swap and shift, and a third comes and goes.
+type Slot = Int where 0 <= it <= 2
+type Gap = Int where 1 <= it <= 2
+data Version { first: Slot, gap: Gap, has_notes: Bool }
+type Page = a | b | notes
+type Event = follow(Version) | translate(Page) | repeat
+type Events = List<Event> where 3 <= it.size <= 12
+
+fn Version.path_of(self, page: Page) -> Text? {
+  match page {
+    :a => "{@first}"
+    :b => "{(@first + @gap) % 3}"
+    :notes => if @has_notes { "notes" } else { none }
+  }
+}
+
+// Writes the version to a folder of its own, and returns that.
+fn Version.check_out(self) -> Text {
+  top = "v-{@first}-{@gap}-{@has_notes}"
+  for page in Page.all {
+    if @path_of(page) is some(path) { write_original(top, "{path}={page.name[..1]}") }
+  }
+
+  top
+}
+
+fn apply_between(before: Version, after: Version) -> CommandResult {
+  run_command("apply {before.check_out()} {after.check_out()} eu")
+}
+
+test "whatever its history, the translation mirrors the version that it last followed" (
+  first: Version,
+  events: Events,
+) with scenarios {
+  set_time_limit(120s)
+  with_trees("", "", ".keep", () => {
+    var current = first, jobs = List<(Version, Version)>(), translated = List<Page>()
+    for event in events {
+      match event {
+        :follow(next) => {
+          expect apply_between(current, next).exit_code == 0
+          jobs.push((current, next))
+          translated.retain(page => next.path_of(page) is not none)
+          current = next
+        }
+        :translate(page) => if current.path_of(page) is some(path) and not translated.has(page) {
+          write_file("eu/{path}", page.name)
+          translated.push(page)
+        }
+        :repeat => if jobs.last() is some((before, after)) {
+          expect apply_between(before, after).exit_code == 0
+        }
+      }
+
+      expected = translated.filter_map(page => "{page.name}>{try current.path_of(page)}")
+      expect whereabouts().filter(line => not line.contains("_review/"))
+        == [".keep>.keep"] + expected.sorted()
+    }
+  })
+}
+
 // Runs `apply` under faults, `tries` times over, and then lets it finish.
 fn check_recovery(story: Story, tries: Int = 1, review: Str = "_review/1") {
   report = "{review}/report.txt"
