@@ -200,6 +200,19 @@ test "the next reorganization is followed, even if the original was edited betwe
   })
 }
 
+test "an older command isn't carried out again after a later job" with scenarios {
+  with_shifted_chapters(() => {
+    write_original("newer", "ch2/index=AB end/index=CD")
+    for operands in ["old new", "new newer"] {
+      expect run_command("apply {operands} eu").exit_code == 0
+    }
+
+    write_original("old", each("", ".DS_Store=S", "ch1/index=ABY ch2/index=CDZ"))
+    expect run_command("apply old new eu").stderr.contains("has moved on from BEFORE")
+    expect whereabouts() == ["ch1/index>ch2/index", "ch2/index>end/index"]
+  })
+}
+
 test "a job that moved nothing can be reverted" with scenarios {
   with_trees("a=A b=B", "x/a=A b=B", "a", () => {
     write_original("newer", "x/a=A y/b=B")
