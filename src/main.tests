@@ -527,7 +527,7 @@ type Slot = Int where 0 <= it <= 2
 type Gap = Int where 1 <= it <= 2
 data Version { first: Slot, gap: Gap, has_notes: Bool }
 type Page = a | b | notes
-type Event = follow(Version) | translate(Page) | repeat
+type Event = follow(Version) | translate(Page) | repeat | recall(Slot)
 type Events = List<Event> where 3 <= it.size <= 12
 
 fn Version.path_of(self, page: Page) -> Text? {
@@ -573,6 +573,12 @@ test "whatever its history, the translation mirrors the version that it last fol
         }
         :repeat => if jobs.last() is some((before, after)) {
           expect apply_between(before, after).exit_code == 0
+        }
+
+        // An older command is only a new job if its BEFORE has the pages where they are now.
+        :recall(job) => if jobs.get(job) is some((before, after))
+            and (before.first, before.gap) != (current.first, current.gap) {
+          expect apply_between(before, after).exit_code == Int(after != current)
         }
       }
 
