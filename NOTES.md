@@ -4,7 +4,7 @@
 - **What is a "clear majority"?** Taken to be more than half of the neighbors that still exist. A dropped page has no vote, so a glossary follows the one page that survives from its folder.
 - **Is the translation rearranged in place, or copied?** In place, with a command that only shows the plan.
 - **What about pages that were merged?** The spec names only split and dropped ones. The page that gave the most text follows the move, and the others are gathered for review.
-- **Is a command the same one if the originals have changed since?** Taken to be, as long as AFTER is the same or BEFORE still has the old layout. An edited page that would repeat its last move counts as the old layout, even if the authors really did make that move twice, since a refusal is easier to mend than a second move.
+- **Is a command the same one if the originals have changed since?** Taken to be, as long as AFTER is the same or BEFORE still has the old layout. An edited page that would repeat an earlier move counts as the old layout, even if the authors really did make that move twice, since a refusal is easier to mend than a second move.
 
 ## Rules that must always hold
 1. None of my translated files is changed, overwritten or lost, even if the program is killed or the power fails.
@@ -41,4 +41,5 @@ The disk
 - A second run waits for the first.
 - While a job is unfinished, both commands use its saved plan and say so, whichever originals they're given. A file that someone has removed meanwhile is reported and skipped. One that's in the way stops the job until a person moves it.
 - After a job, the same AFTER counts as already followed, whatever BEFORE is.
-- With any other AFTER, a BEFORE that the translation no longer mirrors is refused. That's the last job's BEFORE, or one in which a page that the job moved, split or merged is still at its old path. If the file there has been edited, it's taken for that page only if it would go the same way again.
+- A job counts even if it only moves pages that aren't translated. Until one has moved something, in the original or the translation, no `.follow/` is made.
+- With any other AFTER, a BEFORE that the translation no longer mirrors is refused. That's the BEFORE of the last job that moved anything, or one in which a page that any job moved, split or merged is still at its old path. If the file there has been edited, it's taken for that page only if it would go the same way again. The last AFTER is always accepted as BEFORE.

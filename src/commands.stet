@@ -40,7 +40,14 @@ pub fn apply(paths: Trees) -> Text {
   top = io.Folder.open_to_edit(paths.translation)
   _lock = top.lock()
   next = next_journal(paths, top)
-  if next.unfinished is some(job) and job.legs.is_empty() { return job.report }
+
+  // Until something has moved, there's nothing that a later run needs to know.
+  if next.unfinished is some(job)
+      and job.legs.is_empty()
+      and next.departures.is_empty()
+      and not top.exists(journal.path) {
+    return job.report
+  }
 
   vanished = next.finish(top) catch io.Error(cause) { fail Interrupted { cause } }
   for path in vanished {
@@ -52,14 +59,15 @@ pub fn apply(paths: Trees) -> Text {
 
 // A half-moved tree mirrors neither original, so an interrupted job is never planned afresh.
 fn next_journal(paths: Trees, top: io.Folder) -> Journal {
-  // After an earlier job, a new one is only planned if that one is finished, neither original is
-  // the one that it had, and none of its pages is still in its old place.
+  // After an earlier job, a new one is only planned if that one is finished, AFTER is another
+  // version, and the translation hasn't left BEFORE behind.
   claim before new_job(_, _, _) {
     last journal.load returned saved
       and if saved is some(earlier) {
         earlier.unfinished is none
           and (any trees.read_original(path) returned manual {
-            path == paths.before and manual.digest() != earlier.before
+            path == paths.before
+              and (manual.digest() != earlier.before or manual.digest() == earlier.after)
           })
           and (any trees.read_original(path) returned manual {
             path == paths.after and manual.digest() != earlier.after
@@ -93,17 +101,29 @@ fn next_journal(paths: Trees, top: io.Folder) -> Journal {
 
   change = tracing.learn(before, after)
   if saved is some(last)
-      and (last.before == before.digest() or repeats.is_stale(last.departures, before, change)) {
+      and ((last.before == before.digest() and last.before != last.after)
+        or repeats.is_stale(last.departures, before, change)) {
     fail error.other(
       "the translation has moved on from BEFORE, so use the last run's AFTER in its place"
     )
   }
 
-  Journal {
+  job = new_job(change, top, paths.translation)
+  departures = repeats.departures(change, before, after)
+  some(last) = saved else return Journal {
     before: before.digest(),
     after: after.digest(),
-    unfinished: new_job(change, top, paths.translation),
-    departures: repeats.departures(change, before, after),
+    unfinished: job,
+    departures,
+  }
+
+  // If nothing moves, the translation still mirrors this BEFORE, which may be used again.
+  is_idle = job.legs.is_empty() and departures.is_empty()
+  Journal {
+    before: if is_idle { last.before } else { before.digest() },
+    after: after.digest(),
+    unfinished: job,
+    departures: repeats.still_away(last.departures, after) + departures,
   }
 }
 

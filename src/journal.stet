@@ -13,8 +13,8 @@ pub const path = ".follow/journal"
 // `legs` are those that aren't known to be finished.
 pub data Job { report: Text, review: Text, legs: List<Leg> }
 
-// The versions of the original that were last followed, what's left to do, and which pages left
-// their places.
+// `after` is the version of the original that was last followed, and `before` is the BEFORE of the
+// last job that moved anything, there or in the translation. `departures` covers all jobs so far.
 pub data Journal {
   before: Digest,
   after: Digest,

@@ -4,7 +4,8 @@ import ./fingerprints { Digest }
 import ./manuals { Manual }
 import ./tracing { Reorganization }
 
-// A page of the original that lives on elsewhere, and what stood at its path in each version.
+// A page of the original that lives on elsewhere. `before` is what it held when it left, and
+// `after` is what its path holds in the version that was last followed.
 pub data Departure { path: Text, leads: List<Text>, before: Digest, after: Digest? }
 
 // A dropped page isn't listed. Its translation went to review, where nothing moves again.
@@ -17,8 +18,22 @@ pub fn departures(change: Reorganization, before: Manual, after: Manual) -> List
   })
 }
 
-// Whether a page that left in the last job is still at its old path in this BEFORE. A page that has
-// been edited is known by going the same way again.
+// Brings the departures of earlier jobs up to date. A page that has come back is forgotten.
+pub fn still_away(earlier: [Departure], after: Manual) -> List<Departure> {
+  claim every page in result { page.after == after.digests().get(page.path) }
+  claim every page in earlier {
+    after.digests().get(page.path) == page.before
+      or any kept in result { kept.path == page.path and kept.before == page.before }
+  }
+
+  digests = after.digests()
+  earlier
+    .map(page => Departure { ..page, after: copy digests.get(page.path) })
+    .filter(page => page.after != page.before)
+}
+
+// Whether a page that has left is still at its old path in this BEFORE. A page that has been edited
+// is known by going the same way again.
 pub fn is_stale(last: [Departure], before: Manual, change: Reorganization) -> Bool {
   // A page that's still where it was is always noticed, and the last AFTER's own files never are.
   claim if any page in last {
