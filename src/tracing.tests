@@ -37,6 +37,11 @@ test "identical files are otherwise told apart by their paths" {
   expect fates("a=I", "a=I x/a=I") == "a>a"
 }
 
+test "a page that's still in its place doesn't follow a dropped one into an archive" {
+  expect fates("d/1=A d/2=B d/3=C", "d/1=A d/2=BZ v1/1=A v1/2=B v1/3=C")
+    == "d/1>d/1 d/2>d/2 d/3>v1/3"
+}
+
 test "a match is never a toss-up" {
   expect fates("a=I", "x=I y=I z=I") == "a:ambiguous(x z)"
   expect fates("a/i=I b/i=I", "x/i=I") == "a/i:ambiguous(x/i) b/i:ambiguous(x/i)"
