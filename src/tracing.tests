@@ -73,3 +73,47 @@ test "pages whose successor turns out to be another's were merged, in any order"
   before = each("a=AB b=AB c=A", "c=A a=AB b=AB")
   expect fates(before, "b= c=BA") == "a:merged(c) b:merged(c) c>c"
 }
+
+table Folder | prefix: Str {
+  top        | ""
+  a          | "a/"
+  a_b        | "a/b/"
+  b          | "b/"
+}
+
+type History = untouched | edited | moved(Folder) | dropped
+data Page { folder: Folder, history: History, copies: Copies }
+type Copies = List<Folder> where it.size <= 3
+type Pages = List<Page> where 2 <= it.size <= 12
+
+// A page that was edited needs its neighbors' word for it, since it may be a new one that's alike.
+test "whatever was copied and moved around it, a page that's in its place stays" (pages: Pages) {
+  var before = "", after = ""
+  for i, page in pages {
+    (path, text) = ("{page.folder.prefix}{i}", Char(u8(Int('A') + i)))
+    before.add(" {path}={text}")
+    match page.history {
+      :untouched => after.add(" {path}={text}")
+      :edited => after.add(" {path}={text}{text.lower_ascii()}")
+      :moved(folder) => after.add(" new/{folder.prefix}{i}={text}")
+      :dropped => {}
+    }
+
+    for folder in Set.of(page.copies) { after.add(" v1/{folder.prefix}{i}={text}") }
+  }
+
+  change = learn(manual(before), manual(after))
+  for i, page in pages {
+    around = pages.filter(other => other.folder.prefix.starts_with(page.folder.prefix))
+    in_place =
+      around.count(other => other.folder == page.folder and other.history is :untouched | :edited)
+    if page.history is :untouched or (page.history is :edited and 2 * in_place > around.size) {
+      path = "{page.folder.prefix}{i}"
+      expect change.fates[path] == :traced(path)
+    }
+  }
+}
+
+test "a page goes with its folder if a new one in its place is only like it" {
+  expect fates("a/1=A a/2=B a/i=IJ", "b/1=A b/2=B b/i=IJ a/i=IJZ") == "a/1>b/1 a/2>b/2 a/i>b/i"
+}
