@@ -3,9 +3,16 @@ import parallel
 import ./fingerprints { Phrase }
 import ./manuals { Content, Manual }
 
-// Old files that were identical, and the new files that may be one of them. `remains` says where
-// the text went, for a member that's left without a successor.
-pub data Family { members: List<Text>, is_blank: Bool, successors: List<Text>, remains: Remains }
+// Old files that were identical, and the new files that may be one of them. `is_intact` says that
+// they're all still there, unchanged. `remains` says where the text went, for a member that's left
+// without a successor.
+pub data Family {
+  members: List<Text>,
+  is_blank: Bool,
+  is_intact: Bool,
+  successors: List<Text>,
+  remains: Remains,
+}
 
 pub type Remains = gone | split(parts: List<Text>) | merged(into: List<Text>)
 
@@ -162,7 +169,8 @@ fn family(content: Content, legacy: Legacy, own_heirs: [Size], after: Manual) ->
   }
 
   is_blank = content.fingerprint.digest == fingerprints.empty_digest
-  Family { members: content.paths, is_blank, successors: copies + edited, remains }
+  is_intact = Set.of(copies).has_all(Set.of(content.paths))
+  Family { members: content.paths, is_blank, is_intact, successors: copies + edited, remains }
 }
 
 fn paths_of(contents: [Size], manual: Manual) -> List<Text> {

@@ -86,22 +86,31 @@ fn Pairs.add(edit self, from: Str, to: Str) {
   @taken.add(to)
 }
 
-fn Pairs.folder_moves(self) -> FolderMoves {
-  folder_moves.learn(@new_paths.map((from, to) => Trail { from, to: [to] }))
-}
+fn Pairs.trails(self) -> List<Trail> { @new_paths.map((from, to) => Trail { from, to: [to] }) }
 
+fn Pairs.folder_moves(self) -> FolderMoves { folder_moves.learn(@trails()) }
+
+// A file that's unchanged in its place hasn't moved, however many copies were made of it.
 fn Pairs.match_plain_cases(edit self, families: [Family]) {
   for family in families {
-    if family.members is [from] and family.successors is [to] and not family.is_blank {
-      @add(from, to)
-    }
+    [from] = family.members else continue
+    if family.is_blank { continue }
+    if family.is_intact { @add(from, from) } else if family.successors is [to] { @add(from, to) }
   }
 }
 
 // Where contents can't tell files apart, goes by their folders' moves, and then by how their paths
 // end, down to pairing the last two that are left.
 fn Pairs.match_lookalikes(edit self, families: [Family]) {
-  moves = @folder_moves()
+  // Pages that seem to have been edited in place have a say too. Otherwise, one page that only
+  // lives on in an archive would take its whole folder there.
+  edited_in_place = families.filter_map(family => {
+    [from] = family.members else return none
+    if family.is_blank or @new_paths.has(from) or not family.successors.has(from) { return none }
+    Trail { from, to: [from] }
+  })
+
+  moves = folder_moves.learn(@trails() + edited_in_place)
   for family in families {
     if family.members.all(path => @new_paths.has(path)) { continue }
     @match_by(family.members, family.successors, path => moves.predict(path), path => path)
