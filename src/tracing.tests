@@ -64,6 +64,18 @@ test "a split page stays split even if its path is still in use" {
   expect fates("a=AB x=C", "x=A y=B") == "a:split(x y) x:dropped"
 }
 
+test "a page is split if a fifth of it left, even if no page has half of it" {
+  expect fates("a=ABC", "a=Z x=A") == "a:split(x)"
+  expect fates("a=ABCDEF", "a=FZ x=AB") == "a:split(a x)"
+  expect fates("a=ABCDEF", "a=Z x=A y=B") == "a:split(x y)"
+}
+
+test "a page that kept less than half of its text is still known by its place" {
+  expect fates("a=ABC", "a=AYZ") == "a>a"
+  expect fates("a/1=ABC a/2=D", "x/1=AYZ x/2=D") == "a/1>x/1 a/2>x/2"
+  expect fates("a=ABCDEFGH b=I", "a=ABCY b=HZ") == "a>a b>b"
+}
+
 test "in a merge of equals, only a page that kept its place is traced" {
   expect fates("a=A b=B", "x=AB") == "a:merged(x) b:merged(x)"
   expect fates("a=A b=B", "b=AB") == "a:merged(b) b>b"
