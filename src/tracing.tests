@@ -129,3 +129,36 @@ test "whatever was copied and moved around it, a page that's in its place stays"
 test "a page goes with its folder if a new one in its place is only like it" {
   expect fates("a/1=A a/2=B a/i=IJ", "b/1=A b/2=B b/i=IJ a/i=IJZ") == "a/1>b/1 a/2>b/2 a/i>b/i"
 }
+
+// The page that a paragraph of "a" is in afterwards.
+type Landing = a | x | y | deleted
+type Landings = List<Landing> where 1 <= it.size <= 12
+
+// A few phrases are lost at each cut, so this asks nothing between a sixth and a quarter.
+test "wherever a page's paragraphs go, it's split if enough of them left" (
+  landings: Landings,
+  is_path_in_use: Bool,
+) {
+  var before = "a=", after = Map<Text, Text>()
+  if is_path_in_use { after["a"] = "z" }
+  for i, landing in landings {
+    text = Char(u8(Int('A') + i))
+    before.push_char(text)
+    if landing is not :deleted { after.get_or_insert(landing.name, "").push_char(text) }
+  }
+
+  living = landings.filter(landing => landing is not :deleted)
+  listing = after.map((path, text) => "{path}={text}").join(" ")
+  fate = learn(manual(before), manual(listing)).fates["a"]
+  match fate {
+    :traced(to) => expect 4 * living.count(landing => landing.name != to) < landings.size
+    :split(parts) => expect Set.of(parts) == Set.of(living.map(landing => "{landing.name}"))
+    else => expect fate is :dropped and 4 * living.size < landings.size
+  }
+
+  (kept, left) =
+    (living.count(landing => landing is :a), living.count(landing => landing is not :a))
+  if after.has("a") and (left == 0 or (left < kept and 6 * left <= landings.size)) {
+    expect fate == :traced("a")
+  }
+}
