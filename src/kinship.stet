@@ -14,7 +14,13 @@ pub data Family {
   remains: Remains,
 }
 
-pub type Remains = gone | split(parts: List<Text>) | merged(into: List<Text>)
+// An eroded page has lost much of its text, and `main` has the most of what's left. It was edited
+// if `main` stands in its place, and otherwise split into `parts`.
+pub type Remains =
+  | gone
+  | split(parts: List<Text>)
+  | merged(into: List<Text>)
+  | eroded(main: List<Text>, parts: List<Text>)
 
 // A phrase that only one old page had weighs this much.
 const full_weight = 256
@@ -64,9 +70,14 @@ fn PhraseIndex.find(self, phrase: Phrase) -> [Occurrence] {
 type Evidence { before: PhraseIndex, after: PhraseIndex, is_fresh: List<Bool> }
 
 // Where one old content's text went. `heirs` has the weight that went to each new content that got
-// at least half of the `total`. `parts` is empty unless the text was split, and then it has no
-// heir.
-type Legacy { total: Int = 0, heirs: Map<Size, Int> = Map(), parts: List<Size> = [] }
+// at least half of the `total`. `parts` is empty unless the text was split or eroded, and then it
+// has no heir. `remnant` is the main part of an eroded text.
+type Legacy {
+  total: Int = 0,
+  heirs: Map<Size, Int> = Map(),
+  parts: List<Size> = [],
+  remnant: Size? = none,
+}
 
 fn Evidence.legacy(self, phrases: [Phrase]) -> Legacy {
   var total = 0, shares = Map<Size, Int>()
@@ -79,12 +90,22 @@ fn Evidence.legacy(self, phrases: [Phrase]) -> Legacy {
   shares.retain((_, share) => share >= least_evidence)
   main_heir = shares.keys().max_by(heir => shares[heir]) else return Legacy {}
   offshoots = @offshoots(phrases, main_heir)
-  if offshoots.values().sum() * split_fraction >= total {
-    return Legacy { total, parts: offshoots.keys() + [main_heir] }
+  parts = offshoots.keys() + [main_heir]
+  if offshoots.values().sum() * split_fraction >= total { return Legacy { total, parts } }
+  if 2 * shares[main_heir] < total
+      and @own_text_in(phrases, Set.of(parts)) * split_fraction >= total {
+    return Legacy { total, parts, remnant: main_heir }
   }
 
   shares.retain((_, share) => 2 * share >= total)
   Legacy { total, heirs: shares }
+}
+
+// Weighs the text that these new contents got from one old one, and can't have from any other.
+fn Evidence.own_text_in(self, phrases: [Phrase], parts: Set<Size>) -> Int {
+  full_weight * phrases.count(phrase => {
+    @before.find(phrase).size == 1 and @after.find(phrase).any(holder => parts.has(holder.content))
+  })
 }
 
 // Weighs the text that the main heir lacks, by the other new contents that got it.
@@ -160,7 +181,9 @@ fn family(content: Content, legacy: Legacy, own_heirs: [Size], after: Manual) ->
   edited = paths_of(own_heirs, after)
     .filter(path => copies.size < content.paths.size or content.paths.has(path))
 
-  remains: Remains = if not legacy.parts.is_empty() {
+  remains: Remains = if legacy.remnant is some(main) {
+    :eroded(paths_of([main], after), paths_of(legacy.parts, after))
+  } else if not legacy.parts.is_empty() {
     :split(paths_of(legacy.parts, after))
   } else if own_heirs.size < legacy.heirs.size {
     :merged(paths_of(legacy.heirs.keys(), after))

@@ -7,6 +7,7 @@ fn kin(before: Str, after: Str) -> Text {
     :gone => ""
     :split(parts) => "(split {parts.join(" ")})"
     :merged(into) => "(merged {into.join(" ")})"
+    :eroded(main, _) => "(eroded {main.join(" ")})"
   }
 }
 
@@ -17,7 +18,8 @@ test "exact copies are successors" {
 
 test "an edited page is a successor if it keeps half of the text" {
   expect kin("a=ABCD", "x=ZABDY") == "x"
-  expect kin("a=ABCD", "x=AXYZ") == ""
+  expect kin("a=ABCD", "x=AXYZ") == "(eroded x)"
+  expect kin("a=ABCDEF", "x=AXYZ") == ""
 }
 
 test "a page is split if a fifth of it went to other pages" {

@@ -103,6 +103,12 @@ test "applying makes the planned moves" with scenarios {
   })
 }
 
+test "a page of which only a part lives on is reported with that part" with scenarios {
+  with_trees("a=ABC", "a=Z x=A", "a", () => {
+    expect run_command("plan old new eu").stdout.contains("  a: part of it went to x\n")
+  })
+}
+
 test "files can swap names, with each other or with folders" with scenarios {
   with_trees("a=A b=B c=C d/index=D", "a=B b=A c/index=C d=D", "a b c d/index", () => {
     expect run_command("apply old new eu").exit_code == 0

@@ -32,6 +32,7 @@ pub fn describe(moves: FolderMoves, placements: [Placement], review: Str) -> Tex
 
 fn explain(reason: Reason) -> Text {
   match reason {
+    :split([part]) => "part of it went to {part}"
     :split(parts) => "split into {parts.join(", ")}"
     :merged(into) => "merged into {into.join(", ")}"
     :ambiguous(examples) => "no single match, but see {examples.join(", ")}"

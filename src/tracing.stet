@@ -55,7 +55,7 @@ pub fn learn(before: Manual, after: Manual) -> Reorganization {
   var pairs = Pairs {}
   pairs.match_plain_cases(families)
   pairs.match_lookalikes(families)
-  pairs.match_merges(families)
+  pairs.match_remains(families)
   pairs.match_rewrites(families, new_paths)
 
   fates = pairs.fates(families)
@@ -130,13 +130,18 @@ fn Pairs.match_lookalikes(edit self, families: [Family]) {
   }
 }
 
-// A page that stands where it would be is the one that the others were merged into.
-fn Pairs.match_merges(edit self, families: [Family]) {
+// A page that stands where it would be is the one that the others were merged into, or the one
+// that lost much of its text to an edit.
+fn Pairs.match_remains(edit self, families: [Family]) {
   moves = @folder_moves()
   var moved = List<Text>(), unmoved = List<Text>(), targets = Set<Text>()
   for family in families {
-    :merged(into) = @leftover_fate(family) else continue
-    places = Set.of(into)
+    places = match (@leftover_fate(family), family.remains) {
+      (:merged(into), _) => Set.of(into)
+      (:split(_), :eroded(main, _)) => Set.of(main)
+      else => continue
+    }
+
     moved.append(family.members.filter(path => places.has(moves.predict(path))))
     unmoved.append(family.members.filter(path => places.has(path)))
     targets.add_all(places)
@@ -211,5 +216,6 @@ fn Pairs.leftover_fate(self, family: Family) -> Fate {
     :gone => :dropped
     :split(parts) => :split(parts)
     :merged(into) => :merged(into)
+    :eroded(_, parts) => if own.is_empty() { :split(parts) } else { :dropped }
   }
 }
