@@ -45,6 +45,10 @@ test "an extra whose neighbors scattered is held" {
     == "a/g:scattered a/shots/s:scattered"
 }
 
+test "a neighbor whose copies are in several folders carries no extra" {
+  expect planned("a/1=I", "x/a=I x/m/b=I x/z=I", "a/g") == "a/g:scattered"
+}
+
 test "a rule further up doesn't carry an extra whose neighbors scattered" {
   expect planned("a/1=A a/2=B a/b/3=C a/b/4=D", "x/1=A x/2=B x/b/3=C y/4=D", "a/b/g")
     == "a/b/g:scattered"

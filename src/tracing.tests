@@ -59,6 +59,10 @@ test "a rewritten file is known by its place" {
   expect fates("a/1=A a/2=B", "x/1=A y/2=Z") == "a/1>x/1 a/2:dropped"
 }
 
+test "a copy of another page is never taken for a rewrite" {
+  expect fates("a=I x=P y=Q z=R", "a=I x=I y=I z=I") == "a>a x:dropped y:dropped z:dropped"
+}
+
 test "a split page stays split even if its path is still in use" {
   expect fates("a=AB", "a=Z x=A y=B") == "a:split(x y)"
   expect fates("a=AB x=C", "x=A y=B") == "a:split(x y) x:dropped"
