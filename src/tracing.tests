@@ -166,3 +166,17 @@ test "wherever a page's paragraphs go, it's split if enough of them left" (
     expect fate == :traced("a")
   }
 }
+
+type Name = a | m | z
+type Places = List<(Folder, Name)> where 2 <= it.size <= 8
+
+test "every copy of a page counts, however many there are" (places: Places) {
+  copies = Set.of(places.map(((folder, name)) => "{folder.prefix}{name.name}.md")).keys()
+  others = List.filled_by(copies.size, i => " {copies[i]}={Char(u8(Int('a') + i))}")
+  change =
+    learn(manual("old/page=I" + others.join("")), manual(copies.map(path => "{path}=I").join(" ")))
+  for path in copies { expect change.fates[path] == :dropped }
+
+  are_together = places.all(((folder, _)) => folder == places[0].0)
+  expect (change.folder_moves.neighbors_in("old")?.winner is not none) == are_together
+}
