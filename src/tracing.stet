@@ -158,6 +158,7 @@ fn Pairs.match_rewrites(edit self, families: [Family], new_paths: [Text]) {
   for family in families {
     fate = @leftover_fate(family)
     spoken_for.extend(fate.leads())
+    if not family.is_blank { spoken_for.extend(family.successors) }
     if fate is :dropped { vanished.extend(family.members) }
   }
 
@@ -203,13 +204,10 @@ fn Pairs.leftover_fate(self, family: Family) -> Fate {
 
   if family.is_blank { return :dropped }
   own = Set.of(family.members.filter_map(path => copy @new_paths.get(path)))
-  var others = family.successors.filter(path => not own.has(path)).sorted()
+  others = family.successors.filter(path => not own.has(path)).sorted()
   if not others.is_empty() {
     are_all_taken = others.all(path => @taken.has(path))
-
-    // There may be thousands. The first and the last show whether they share a folder.
-    if others.size > 2 { others.remove_range(1, others.size - 1) }
-    return if are_all_taken { :merged(others) } else { :ambiguous(others) }
+    return if are_all_taken { :merged(a_few(others, 2)) } else { :ambiguous(a_few(others, 2)) }
   }
 
   match family.remains {
@@ -218,4 +216,20 @@ fn Pairs.leftover_fate(self, family: Family) -> Fate {
     :merged(into) => :merged(into)
     :eroded(_, parts) => if own.is_empty() { :split(parts) } else { :dropped }
   }
+}
+
+// Picks `most` of what may be thousands of paths. They only share a folder if all of those do.
+fn a_few(paths: [Text], most: Size) -> List<Text> {
+  require most >= 2
+  claim result.size == min(paths.size, most)
+  claim every path in result { paths.has(path) }
+  claim every folder: Text {
+    (every path in result { names.parent(path) == folder })
+      == every path in paths { names.parent(path) == folder }
+  }
+
+  if paths.size <= most { return paths }
+  rest = paths[most - 1..]
+  outlier = rest.find_last_where(path => names.parent(path) != names.parent(paths[0]))
+  paths[..most - 1] + [rest[outlier else rest.size - 1]]
 }
