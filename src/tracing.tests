@@ -180,3 +180,13 @@ test "every copy of a page counts, however many there are" (places: Places) {
   are_together = places.all(((folder, _)) => folder == places[0].0)
   expect (change.folder_moves.neighbors_in("old")?.winner is not none) == are_together
 }
+
+// Each # in a pattern such as "a/#=A" becomes a number.
+fn numbered(count: Size, pattern: Str) -> Text {
+  List.filled_by(count, i => pattern.replace("#", "{i}")).join(" ")
+}
+
+test "identical pages that were all split don't each name every part" {
+  change = learn(manual(numbered(100, "a/#=AB")), manual(numbered(100, "a/#=A b/#=B")))
+  expect change.fates["a/0"] is :split(parts) and parts.size == 10 and parts.has("b/99")
+}
