@@ -190,3 +190,26 @@ test "identical pages that were all split don't each name every part" {
   change = learn(manual(numbered(100, "a/#=AB")), manual(numbered(100, "a/#=A b/#=B")))
   expect change.fates["a/0"] is :split(parts) and parts.size == 10 and parts.has("b/99")
 }
+
+table Shape | letters: Str {
+  whole     | "AB"
+  first     | "A"
+  second    | "B"
+  longer    | "ABC"
+  edited    | "ABZ"
+  eroded    | "AYZ"
+}
+
+type Shapes = List<Shape> where 1 <= it.size <= 3
+
+fn crowd(top: Str, shapes: [Shape]) -> Text {
+  List.filled_by(shapes.size, i => numbered(20, "{top}{i}/#={shapes[i].letters}")).join(" ")
+}
+
+test "whatever becomes of many identical pages, each has only a few leads" (
+  before: Shapes,
+  after: Shapes,
+) {
+  change = learn(manual(crowd("old", before)), manual(crowd("new", after)))
+  for _, fate in change.fates { expect fate.leads().size <= 10 }
+}
