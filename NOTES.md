@@ -33,6 +33,7 @@ Extras
 
 The report
 - A folder move is printed only if some page of the original went to the folder that it names, even under a new name, and the moves further up don't already say so.
+- A page with no single match names two of its candidates. Identical pages that were split or merged name at most ten files each.
 
 The disk
 - Symbolic links are moved and never followed. Pipes and empty folders are carried like files, and a folder that the moves leave empty is removed.

@@ -4,6 +4,8 @@ import ./kinship { Family }
 import ./manuals { Manual }
 import ./names
 
+const most_shared_leads = 10
+
 pub type Fate =
   | traced(to: Text)
   | split(parts: List<Text>)
@@ -189,7 +191,8 @@ fn Pairs.fates(self, families: [Family]) -> Map<Text, Fate> {
 
   var fates = Map<Text, Fate>()
   for family in families {
-    leftover = @leftover_fate(family)
+    whole = @leftover_fate(family)
+    leftover = if family.members.size > 1 { whole.abridged() } else { whole }
     for path in family.members {
       fates[path] = if @new_paths.get(path) is some(to) { :traced(to) } else { leftover }
     }
@@ -215,6 +218,17 @@ fn Pairs.leftover_fate(self, family: Family) -> Fate {
     :split(parts) => :split(parts)
     :merged(into) => :merged(into)
     :eroded(_, parts) => if own.is_empty() { :split(parts) } else { :dropped }
+  }
+}
+
+// Thousands of identical pages may share a fate that names thousands of files.
+fn Fate.abridged(self) -> Fate {
+  claim (result is :traced(_)) == (self is :traced(_))
+
+  match self {
+    :split(parts) => :split(a_few(parts, most_shared_leads))
+    :merged(into) => :merged(a_few(into, most_shared_leads))
+    else => self
   }
 }
 
