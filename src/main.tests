@@ -136,6 +136,8 @@ test "wrong operands are refused" with scenarios {
     expect run_command("plan old new").exit_code == 2
     expect run_command("plan old nowhere eu")
       == CommandResult { exit_code: 1, stderr: "follow: \"nowhere\": no such file or folder\n" }
+    expect run_command("plan nowhere/old new eu")
+      == CommandResult { exit_code: 1, stderr: "follow: \"nowhere/old\": no such file or folder\n" }
     for operands in ["old new old", "old new new/use", "old new ."] {
       expect run_command("plan {operands}") == CommandResult {
         exit_code: 1,
@@ -369,6 +371,17 @@ test "a job that was stopped goes on, even if a waiting file was removed" with s
     result = run_command("apply old new eu")
     expect result.exit_code == 0 and result.stderr.contains("x/a")
     expect whereabouts() == ["b>x/b"]
+  })
+}
+
+test "a job that was stopped goes on, even if the originals' folder is gone" with scenarios {
+  with_trees("a=A b=B", "x/a=A x/b=B", "a b", () => {
+    main_host().edit_disk(disk => { disk.denied = ["eu/x"] })
+    expect run_command("apply old new eu").exit_code == 1
+    main_host().edit_disk(disk => { disk.denied = [] })
+    expect run_command("plan gone/old gone/new eu").exit_code == 0
+    expect run_command("apply gone/old gone/new eu").exit_code == 0
+    expect whereabouts() == ["a>x/a", "b>x/b"]
   })
 }
 
