@@ -6,6 +6,7 @@ import system
 import ./commands { Trees }
 import ./journal
 import ./mover
+import ./trees
 
 // No file is changed or lost. These are the only ways in which the program changes the disk, and
 // only `set_metadata`, `save` and `remove` can harm a file that's already there.
@@ -39,6 +40,15 @@ claim never uses io.Folder.rename_new except [mover.rename]
 claim never uses io.Folder.remove except [mover.rename]
 claim never uses mover.rename except [mover.travel]
 claim never uses mover.travel except [journal.Journal.finish]
+
+// The originals may be gone by the time that a job is resumed, so nothing looks for them then.
+claim before io.is_within(_, _) {
+  last journal.load returned saved and saved?.unfinished is none
+}
+
+claim before trees.read_original(_) {
+  last journal.load returned saved and saved?.unfinished is none
+}
 
 // Rearranges a translation in the way that its original was rearranged.
 type Command =
