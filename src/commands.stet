@@ -26,7 +26,6 @@ const already_followed = "The translation has already followed this reorganizati
 pub fn plan(paths: Trees) -> Text {
   claim never uses files except [files.read, io.Folder.lock]
 
-  paths.check_apart()
   top = io.Folder.open_to_read(paths.translation)
   _lock = top.lock(shared: true)
   job = next_journal(paths, top).unfinished else return already_followed
@@ -36,7 +35,6 @@ pub fn plan(paths: Trees) -> Text {
 pub fn apply(paths: Trees) -> Text {
   claim before Journal.finish(finished, _) { last next_journal returned next and finished == next }
 
-  paths.check_apart()
   top = io.Folder.open_to_edit(paths.translation)
   _lock = top.lock()
   next = next_journal(paths, top)
@@ -59,6 +57,8 @@ pub fn apply(paths: Trees) -> Text {
 
 // A half-moved tree mirrors neither original, so an interrupted job is never planned afresh.
 fn next_journal(paths: Trees, top: io.Folder) -> Journal {
+  claim before new_job(_, _, _) { Trees.check_apart(paths) returned _ }
+
   // After an earlier job, a new one is only planned if that one is finished, AFTER is another
   // version, and the translation hasn't left BEFORE behind.
   claim before new_job(_, _, _) {
@@ -97,6 +97,7 @@ fn next_journal(paths: Trees, top: io.Folder) -> Journal {
 
   before = trees.read_original(paths.before)
   after = trees.read_original(paths.after)
+  paths.check_apart()
   if saved is some(last) and last.after == after.digest() { return last }
 
   change = tracing.learn(before, after)
