@@ -410,6 +410,19 @@ test "a folder that can't be written is refused before anything moves" with scen
   })
 }
 
+test "the journal's folder is as open to other volunteers as the translation" with scenarios {
+  with_swap(() => {
+    file_details.chmod("eu", 0o2775) catch e { panic("{e}") }
+    expect run_command("apply old new eu").exit_code == 0
+    expect file_details.metadata("eu/.follow", follow: false)?.mode == 0o2775
+
+    // Once it exists, it keeps its own mode.
+    file_details.chmod("eu/.follow", 0o700) catch e { panic("{e}") }
+    expect run_command("apply new old eu").exit_code == 0
+    expect file_details.metadata("eu/.follow", follow: false)?.mode == 0o700
+  })
+}
+
 // With so few names and paragraphs, files and folders clash, and pages repeat, split and merge.
 type Name = a | b | c
 type Steps = List<Name> where 1 <= it.size <= 3

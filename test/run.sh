@@ -21,6 +21,7 @@ ln -s ../../outside eu/guide/kanpora
 ln -s ../outside eu/use  # A link that's in the way mustn't lead the pages out of the tree.
 chmod 700 eu/guide/pribatua
 chmod 2775 eu/guide
+chmod 2775 eu
 chmod 400 eu/guide/start.md
 identity=$(stat -c '%i %a %y' eu/guide/start.md)
 
@@ -39,6 +40,7 @@ test "$(readlink eu/_review/1/unplaced/use)" = ../outside
 test "$(ls outside)" = file
 test "$(stat -c %a eu/use)" = 2775
 test "$(stat -c %a eu/use/pribatua)" = 700
+test "$(stat -c %a eu/.follow)" = 2775
 test -p eu/use/hodia
 test -d eu/use/hutsik
 test -f eu/.git/HEAD
