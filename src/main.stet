@@ -29,6 +29,9 @@ claim never uses files except [
 claim never uses file_details.set_metadata except [mover.set_access]
 claim before file_details.set_metadata(_, path) { path.is_empty() }
 
+// No folder is made without being given an owner and a mode.
+claim never uses io.Folder.make_folders except [mover.make_folder]
+
 claim before io.Folder.save(_, path, _, _, _) { path == journal.path }
 
 claim before io.Folder.remove(_, removed, _) {
