@@ -3,10 +3,11 @@ import bytes { Bytes }
 import error
 import io
 import ./fingerprints { Digest }
-import ./legs { Leg }
+import ./legs { Leg, NewFolder }
 import ./mover
 import ./names
 import ./repeats { Departure }
+import ./trees
 
 pub const path = ".follow/journal"
 
@@ -55,7 +56,7 @@ pub fn Journal.finish(self, top: io.Folder) -> List<Text> {
     last Journal.save(_, _, recorded) returned _ and recorded is none
   }
 
-  top.make_folders(names.journal_folder)
+  prepare_folder(top)
   var vanished = List<Text>()
   if @unfinished is some(job) {
     for at, leg in job.legs {
@@ -68,6 +69,18 @@ pub fn Journal.finish(self, top: io.Folder) -> List<Text> {
 
   @save(top, none)
   vanished
+}
+
+// Whoever may change the translation has to be able to save the journal. Until there is one, the
+// folder may be one that a killed run left half made.
+fn prepare_folder(top: io.Folder) {
+  if not top.exists(path) {
+    var access = trees.access_to(top, "")
+    access.mode |= 0o700
+    mover.make_folder(top, NewFolder { path: names.journal_folder, access })
+  }
+
+  top.sync("")
 }
 
 spec fn legs_of(job: Job?) -> [Leg] {

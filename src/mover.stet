@@ -73,7 +73,7 @@ fn are_one_file(top: io.Folder, path: Str, other_path: Str) -> Bool {
     and file.is_same_file(other)
 }
 
-fn make_folder(top: io.Folder, folder: NewFolder) {
+pub fn make_folder(top: io.Folder, folder: NewFolder) {
   top.make_folders(folder.path, mode: folder.access.mode & 0o777, durable: false)
 
   // Going by its name would change a file that someone had just put in the folder's place.

@@ -63,7 +63,7 @@ pub fn read_translation(top: io.Folder) -> Translation {
   }
 }
 
-fn access_to(top: io.Folder, folder: Str) -> Access {
+pub fn access_to(top: io.Folder, folder: Str) -> Access {
   details = if folder.is_empty() {
     file_details.metadata_of(top)
   } else {
