@@ -74,6 +74,10 @@ test "a page is split if a fifth of it left, even if no page has half of it" {
   expect fates("a=ABCDEF", "a=Z x=A y=B") == "a:split(x y)"
 }
 
+test "a page is split even if the whole manual is also kept on one page" {
+  expect fates("a=ABC b=D all=ABCD", "a=AB c=C b=D all=ABCDZ") == "a:split(a c) all>all b>b"
+}
+
 test "a page that kept less than half of its text is still known by its place" {
   expect fates("a=ABC", "a=AYZ") == "a>a"
   expect fates("a/1=ABC a/2=D", "x/1=AYZ x/2=D") == "a/1>x/1 a/2>x/2"
