@@ -171,6 +171,26 @@ test "wherever a page's paragraphs go, it's split if enough of them left" (
   }
 }
 
+test "a one-page edition neither hides a split nor makes one" (drawn: Landings) {
+  landings = drawn.filter(landing => landing is not :deleted)
+  var whole = "", after: Map<Text, Text> = Map.of_pairs([("a", "z")])
+  for i, landing in landings {
+    text = Char(u8(Int('A') + i))
+    whole.push_char(text)
+    after.get_or_insert(landing.name, "").push_char(text)
+  }
+
+  listing = after.map((path, text) => "{path}={text}").join(" ")
+  change = learn(manual("a={whole} b=bc all={whole}bc"), manual("{listing} b=bc all={whole}bcz"))
+  if change.fates["a"] is :traced(to) and not landings.is_empty() {
+    expect 4 * landings.count(landing => landing.name != to) < landings.size
+  }
+
+  if 6 * landings.count(landing => landing is not :a) <= landings.size {
+    expect change.fates["a"] == :traced("a")
+  }
+}
+
 type Name = a | m | z
 type Places = List<(Folder, Name)> where 2 <= it.size <= 8
 
