@@ -101,6 +101,17 @@ fn Evidence.legacy(self, phrases: [Phrase]) -> Legacy {
   Legacy { total, heirs: shares }
 }
 
+// An heir that belongs to another page may have had this text all along, as a one-page edition
+// does. So this looks for a split again without those, and returns its parts.
+fn Evidence.hidden_parts(self, phrases: [Phrase], legacy: Legacy, own_heirs: [Size]) -> List<Size> {
+  if own_heirs.size == legacy.heirs.size { return [] }
+  main_heir = own_heirs.max_by(heir => legacy.heirs[heir]) else return []
+  var offshoots = @offshoots(phrases, main_heir)
+  offshoots.retain((heir, _) => not legacy.heirs.has(heir) or own_heirs.has(heir))
+  if offshoots.values().sum() * split_fraction < legacy.total { return [] }
+  offshoots.keys() + [main_heir]
+}
+
 // Weighs the text that these new contents got from one old one, and can't have from any other.
 fn Evidence.own_text_in(self, phrases: [Phrase], parts: Set<Size>) -> Int {
   full_weight * phrases.count(phrase => {
@@ -166,10 +177,13 @@ pub fn families(before: Manual, after: Manual) -> List<Family> {
 
   // A content that survives as it was only gets the heirs that no other has a claim to.
   sources = main_sources(legacies, source => after.copies_of(before.contents[source]).is_empty())
-  List.filled_by(legacies.size, source => {
-    own_heirs =
-      legacies[source].heirs.keys().filter(heir => not sources.has(heir) or sources[heir] == source)
-    family(before.contents[source], legacies[source], own_heirs, after)
+  parallel.map(List.filled_by(legacies.size, source => source), source => {
+    content = before.contents[source]
+    legacy = legacies[source]
+    own_heirs = legacy.heirs.keys().filter(heir => not sources.has(heir) or sources[heir] == source)
+    parts = evidence.hidden_parts(content.fingerprint.phrases, legacy, own_heirs)
+    if parts.is_empty() { return family(content, legacy, own_heirs, after) }
+    family(content, Legacy { total: legacy.total, parts }, [], after)
   })
 }
 
