@@ -87,6 +87,23 @@ fn next_journal(paths: Trees, top: io.Folder) -> Journal {
       }
   }
 
+  // A new job is learned from BEFORE and AFTER, in that order, and is recorded with that AFTER.
+  claim before new_job(learned, _, _) { last tracing.learn returned found and found == learned }
+  claim before tracing.learn(older, newer) {
+    (any trees.read_original(path) returned manual { path == paths.before and manual == older })
+      and (any trees.read_original(path) returned manual {
+        path == paths.after and manual == newer
+      })
+  }
+
+  claim if succeeds {
+    new_job never called
+      or ((last new_job returned job and result.unfinished == job)
+        and (any trees.read_original(path) returned manual {
+          path == paths.after and result.after == manual.digest()
+        }))
+  }
+
   saved = journal.load(top)
   if saved is some(last) and last.unfinished is not none {
     Log.line(
