@@ -5,6 +5,11 @@
 - **Is the translation rearranged in place, or copied?** In place, with a command that only shows the plan.
 - **What about pages that were merged?** The spec names only split and dropped ones. The page that gave the most text follows the move, and the others are gathered for review.
 - **Is a command the same one if the originals have changed since?** Taken to be, as long as AFTER is the same or BEFORE still has the old layout. An edited page that would repeat an earlier move counts as the old layout, even if the authors really did make that move twice, since a refusal is easier to mend than a second move.
+- **Should the same AFTER count as followed, whatever BEFORE is?** It does. So if a reorganization was followed by hand and the authors then revert it, nothing moves until `.follow/` is removed. The alternative risks repeating a job when BEFORE has been edited.
+- **If the authors archive a folder and also move it, which copy does the translation follow?** The archive, if it has the exact text or the longer match of paths. The alternative is to prefer the live copy, which the user would have to name.
+- **Should a rewritten page be reviewed?** A new text in an old page's place is taken for that page, and the report doesn't mark the guess. So a page that was dropped and replaced under the same name keeps its old translation. The alternative would also gather every retaken screenshot.
+- **Should operands that look wrong be refused?** They aren't. An empty AFTER sends every page to review, and a TRANSLATION with none of BEFORE's pages is moved as extras. There's no undo.
+- **Does "most general" mean the shortest list of folder moves?** Taken to mean that each folder goes where most of it went. A list that's a line or two shorter sometimes exists, and would put the pages in the same places.
 
 ## Rules that must always hold
 1. None of my translated files is changed, overwritten or lost, even if the program is killed or the power fails.
