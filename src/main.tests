@@ -109,6 +109,42 @@ test "a page of which only a part lives on is reported with that part" with scen
   })
 }
 
+// Sentences that are short enough for the weight of their phrases to matter.
+const installing =
+  "Download the installer from our site and run it as an administrator on every machine.\n"
+
+const settings =
+  "Open the settings window, choose a language, and press the green button to save it.\n"
+
+const trouble =
+  "When something goes wrong, read the log file first and then write to the mailing list.\n"
+
+const shortcuts =
+  "Each keyboard shortcut can be changed, and the defaults suit most people well enough.\n"
+
+test "a translation isn't renamed to a one-page edition" with scenarios {
+  with_trees("", "", "g/a.md g/b.md", () => {
+    write_file("old/g/a.md", installing + settings + trouble)
+    for top in ["old", "new"] { write_file("{top}/g/b.md", shortcuts) }
+    for (name, text) in [("x", installing), ("y", settings), ("z", trouble)] {
+      write_file("new/g/{name}.md", text)
+    }
+
+    write_file("new/all.md", installing + settings + trouble + shortcuts)
+    if each(false, true) {
+      write_file("old/all.md", shortcuts + installing + settings + trouble)
+    }
+
+    expect run_command("plan old new eu").stdout == """
+      For review, in _review/1/:
+        g/a.md: split into g/x.md, g/y.md, g/z.md
+
+      0 following, 1 for review, 1 staying.
+
+      """
+  })
+}
+
 test "files can swap names, with each other or with folders" with scenarios {
   with_trees("a=A b=B c=C d/index=D", "a=B b=A c/index=C d=D", "a b c d/index", () => {
     expect run_command("apply old new eu").exit_code == 0

@@ -78,6 +78,12 @@ test "a page is split even if the whole manual is also kept on one page" {
   expect fates("a=ABC b=D all=ABCD", "a=AB c=C b=D all=ABCDZ") == "a:split(a c) all>all b>b"
 }
 
+test "a page that's cut in thirds is split, whether the one-page edition is new or not" {
+  before = each("g/a=ABC g/b=D", "g/a=ABC g/b=D all=DABC")
+  expect fates(before, "g/x=A g/y=B g/z=C g/b=D all=ABCD").trim_prefix("all>all ")
+    == "g/a:split(g/x g/y g/z) g/b>g/b"
+}
+
 test "a page that kept less than half of its text is still known by its place" {
   expect fates("a=ABC", "a=AYZ") == "a>a"
   expect fates("a/1=ABC a/2=D", "x/1=AYZ x/2=D") == "a/1>x/1 a/2>x/2"
