@@ -84,6 +84,17 @@ test "a page that's cut in thirds is split, whether the one-page edition is new 
     == "g/a:split(g/x g/y g/z) g/b>g/b"
 }
 
+test "a page is split even if the edition's other pages are new, or live on only there" {
+  expect fates("a=ABC", "x=A y=B z=C n=N all=ABCN") == "a:split(x y z)"
+  expect fates("a=ABC b=D", "x=A y=B z=C all=ABCD") == "a:split(x y z) b:merged(all)"
+}
+
+test "a merged or edited page isn't taken for an edition, even if it's quoted" {
+  quotes = each("", "x=A", "x=A y=B")
+  expect fates("a=ABC b=D", "m=ABCD {quotes}") == "a>m b:merged(m)"
+  expect fates("a=ABC b=D", "m=ABCZ b=D {quotes} z=C") == "a>m b>b"
+}
+
 test "a page that kept less than half of its text is still known by its place" {
   expect fates("a=ABC", "a=AYZ") == "a>a"
   expect fates("a/1=ABC a/2=D", "x/1=AYZ x/2=D") == "a/1>x/1 a/2>x/2"
@@ -195,6 +206,38 @@ test "a one-page edition neither hides a split nor makes one" (drawn: Landings) 
   if 6 * landings.count(landing => landing is not :a) <= landings.size {
     expect change.fates["a"] == :traced("a")
   }
+}
+
+type Editions = Int where 0 <= it <= 2
+
+// Adds `count` files that each hold all of a manual's text, under a title of their own.
+fn with_editions(count: Editions, listing: Str) -> Text {
+  whole = listing.words().map(file => "{file.cut('=').1 else panic("a file has an =")}").join("")
+  listing + List.filled_by(count, i => " all{i}={i}{whole}").join("")
+}
+
+test "whichever versions have one-page editions, a page is split just as it is without them" (
+  landings: Landings,
+  remains_of_a: Bool,
+  old_editions: Editions,
+  new_editions: Editions,
+) {
+  // x is an old page that may take some paragraphs in, and y is a new one.
+  var whole = "", pages: Map<Text, Text> = Map.of_pairs([("b", "b"), ("x", "mnopqrstuvwxy")])
+  if remains_of_a { pages["a"] = "z" }
+  for i, landing in landings {
+    text = Char(u8(Int('A') + i))
+    whole.push_char(text)
+    if landing is not :deleted { pages.get_or_insert(landing.name, "").push_char(text) }
+  }
+
+  before = "a={whole} b=b x=mnopqrstuvwxy"
+  after = pages.map((path, text) => "{path}={text}").join(" ")
+  plain = learn(manual(before), manual(after)).fates["a"]
+  change =
+    learn(manual(with_editions(old_editions, before)), manual(with_editions(new_editions, after)))
+  if plain is :split(_) or change.fates["a"] is :split(_) { expect change.fates["a"] == plain }
+  if old_editions == 1 and new_editions == 1 { expect change.fates["all0"] == :traced("all0") }
 }
 
 type Name = a | m | z
