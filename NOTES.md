@@ -22,7 +22,7 @@
 ## Other rules
 Tracing
 - Contents outrank names. An edited page is recognized if one new file has half of its three-word phrases. Phrases that several old pages shared, such as a footer, count for less. A file with a NUL byte only matches exactly.
-- A page is split if a fifth of its text left for other pages, even if its path is still in use. If no page has half of it, the one with the most counts as another page unless it stands where the folder went, or at the old path. A page that also holds the text, such as a one-page edition, doesn't hide a split as long as some other page has half of it.
+- A page is split if a fifth of its text left for other pages, even if its path is still in use. If no page has half of it, the one with the most counts as another page unless it stands where the folder went, or at the old path. One-page editions, in either version, are left out when looking for a split. Any other old page that also holds the text doesn't hide a split as long as some page has half of it.
 - A file that's unchanged in its place stays, however many copies were made of it, unless it had an identical twin before. One that was edited there, and also copied, goes with its folder, and counts towards the folder's staying.
 - Identical files are told apart by their folders' moves, and then by how their paths end. An empty file is only matched by its path.
 - A file of which less than a fifth is found in new or edited files counts as rewritten if an unexplained new file stands where its folder went, or at its old path. Otherwise it was dropped.

@@ -38,8 +38,15 @@ fn weight(old_pages: Size) -> Int { full_weight / old_pages / old_pages }
 type Occurrence { phrase: Phrase, content: Size }
 
 // The occurrences are sorted. Phrases are spread evenly, so each bucket of `width` consecutive ones
-// has only a few, and `starts` says where each bucket begins.
-type PhraseIndex { occurrences: List<Occurrence>, width: Int, starts: List<Size> }
+// has only a few, and `starts` says where each bucket begins. A giant has more than half of all the
+// phrases, as a one-page edition does.
+type PhraseIndex {
+  contents: [Content],
+  occurrences: List<Occurrence>,
+  width: Int,
+  starts: List<Size>,
+  giants: Set<Size> = Set(),
+}
 
 const occurrences_per_bucket = 4
 
@@ -53,11 +60,25 @@ fn PhraseIndex.new(manual: Manual) -> PhraseIndex {
   }
 
   parallel.sort_by_int(edit occurrences, occurrence => occurrence.phrase)
+  var distinct = 0
+  for at, occurrence in occurrences {
+    if at == 0 or occurrence.phrase != occurrences[at - 1].phrase { distinct += 1 }
+  }
+
+  var index = PhraseIndex.of_sorted(manual.contents, occurrences)
+  for content in 0..manual.contents.size {
+    if 2 * index.length(content) > distinct { index.giants.add(content) }
+  }
+
+  index
+}
+
+fn PhraseIndex.of_sorted(contents: [Content], take occurrences: List<Occurrence>) -> PhraseIndex {
   width = Int.max_value() / (occurrences.size / occurrences_per_bucket + 1)
   var starts = List<Size>()
   for at, occurrence in occurrences { starts.grow_to(occurrence.phrase / width + 1, at) }
   starts.grow_to(Int.max_value() / width + 2, occurrences.size)
-  PhraseIndex { occurrences, width, starts }
+  PhraseIndex { contents, occurrences, width, starts }
 }
 
 fn PhraseIndex.find(self, phrase: Phrase) -> [Occurrence] {
@@ -66,8 +87,28 @@ fn PhraseIndex.find(self, phrase: Phrase) -> [Occurrence] {
   rest[..rest.partition_point(other => other.phrase == phrase)]
 }
 
+// Returns an index of just these phrases, which are sorted, as if some contents didn't exist.
+fn PhraseIndex.without(self, left_out: [Size], phrases: [Phrase]) -> PhraseIndex {
+  var occurrences = List<Occurrence>()
+  for phrase in phrases { occurrences.extend(@find(phrase)) }
+  occurrences.retain(occurrence => not left_out.has(occurrence.content))
+  PhraseIndex.of_sorted(@contents, occurrences)
+}
+
+fn PhraseIndex.length(self, content: Size) -> Size { @contents[content].fingerprint.phrases.size }
+
+// Whether a content is a giant that has hardly any text but that of shorter files.
+fn PhraseIndex.is_compilation(self, content: Size) -> Bool {
+  if not @giants.has(content) { return false }
+  own = @contents[content].fingerprint.phrases.count(phrase => {
+    @find(phrase).all(holder => @length(holder.content) >= @length(content))
+  })
+
+  own * split_fraction < @length(content)
+}
+
 // A new content is fresh if no old file had it. Only those can have inherited edited text.
-type Evidence { before: PhraseIndex, after: PhraseIndex, is_fresh: List<Bool> }
+type Evidence { before: PhraseIndex, after: PhraseIndex, is_fresh: [Bool] }
 
 // Where one old content's text went. `heirs` has the weight that went to each new content that got
 // at least half of the `total`. `parts` is empty unless the text was split or eroded, and then it
@@ -101,8 +142,63 @@ fn Evidence.legacy(self, phrases: [Phrase]) -> Legacy {
   Legacy { total, heirs: shares }
 }
 
-// An heir that belongs to another page may have had this text all along, as a one-page edition
-// does. So this looks for a split again without those, and returns its parts.
+// Returns where an old content went if the one-page editions are left out of both versions, as long
+// as there are any, and it was then split or eroded.
+fn Evidence.split_behind_editions(self, source: Size) -> Legacy? {
+  if @before.giants.is_empty() and @after.giants.is_empty() { return none }
+  if @before.is_compilation(source) { return none }
+
+  phrases = @before.contents[source].fingerprint.phrases.filter(
+    phrase => weight(@before.find(phrase).size) > 0
+  )
+  (old_editions, new_editions) = (@editions(@before, phrases), @editions(@after, phrases))
+  if old_editions.is_empty() and new_editions.is_empty() { return none }
+
+  plain = Evidence {
+    before: @before.without(old_editions, phrases),
+    after: @after.without(new_editions, phrases),
+    is_fresh: @is_fresh,
+  }
+
+  legacy = plain.legacy(phrases)
+  if legacy.parts.is_empty() { none } else { legacy }
+}
+
+// An edition is a giant that has most of what its version has of this text, though shorter files
+// have nearly all of that too. Unlike an edited page that's quoted, it also has other pages' text.
+fn Evidence.editions(self, version: PhraseIndex, phrases: [Phrase]) -> List<Size> {
+  var present = 0, shares = Map<Size, Int>(), unrepeated = Map<Size, Int>()
+  for phrase in phrases {
+    holders = version.find(phrase)
+    shortest = holders.min_by(holder => version.length(holder.content)) else continue
+    worth = weight(@before.find(phrase).size)
+    present += worth
+    unrepeated.get_or_insert(shortest.content, 0) += worth
+    for holder in holders { shares.get_or_insert(holder.content, 0) += worth }
+  }
+
+  shares.keys().filter(content => {
+    version.giants.has(content)
+      and 2 * shares[content] > present
+      and (unrepeated.get(content) else 0) * split_fraction < shares[content]
+      and @has_other_text(version.contents[content], Set.of(phrases))
+  })
+}
+
+// Whether a content has text besides these phrases that a few other files have, in either version.
+fn Evidence.has_other_text(self, content: Content, phrases: Set<Phrase>) -> Bool {
+  var shared = 0
+  for phrase in content.fingerprint.phrases {
+    holders = @before.find(phrase).size + @after.find(phrase).size
+    if holders > 1 and weight(holders) > 0 and not phrases.has(phrase) { shared += full_weight }
+    if shared >= least_evidence { return true }
+  }
+
+  false
+}
+
+// An heir that belongs to another page may have had this text all along, even if it's no edition.
+// So this looks for a split again without those, and returns its parts.
 fn Evidence.hidden_parts(self, phrases: [Phrase], legacy: Legacy, own_heirs: [Size]) -> List<Size> {
   if own_heirs.size == legacy.heirs.size { return [] }
   main_heir = own_heirs.max_by(heir => legacy.heirs[heir]) else return []
@@ -164,11 +260,8 @@ fn main_sources(legacies: [Legacy], competes: fn(Size) -> Bool) -> Map<Size, Siz
 }
 
 pub fn families(before: Manual, after: Manual) -> List<Family> {
-  evidence = Evidence {
-    before: PhraseIndex(before),
-    after: PhraseIndex(after),
-    is_fresh: after.contents.map(content => before.copies_of(content).is_empty()),
-  }
+  is_fresh = after.contents.map(content => before.copies_of(content).is_empty())
+  evidence = Evidence { before: PhraseIndex(before), after: PhraseIndex(after), is_fresh }
 
   legacies = parallel.map(before.contents, content => {
     is_untouched = after.copies_of(content) == content.paths
@@ -179,6 +272,11 @@ pub fn families(before: Manual, after: Manual) -> List<Family> {
   sources = main_sources(legacies, source => after.copies_of(before.contents[source]).is_empty())
   parallel.map(List.filled_by(legacies.size, source => source), source => {
     content = before.contents[source]
+    if after.copies_of(content).size < content.paths.size
+        and evidence.split_behind_editions(source) is some(split) {
+      return family(content, split, [], after)
+    }
+
     legacy = legacies[source]
     own_heirs = legacy.heirs.keys().filter(heir => not sources.has(heir) or sources[heir] == source)
     parts = evidence.hidden_parts(content.fingerprint.phrases, legacy, own_heirs)
