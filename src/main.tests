@@ -257,6 +257,38 @@ test "an older command isn't carried out again after a later job" with scenarios
   })
 }
 
+// The translation mirrors v1, but has followed from v2 to v3 by mistake.
+fn with_skipped_version(scene: fn()) {
+  with_trees("", "", "a/1.md b/2.md b/3.md logo.png", () => {
+    write_original("v1", "a/1.md=A b/2.md=B b/3.md=C")
+    write_original("v2", "x/1.md=A b/2.md=B b/3.md=C")
+    write_original("v3", "x/1.md=A y/2.md=B y/3.md=P")
+    for (top, picture) in [("v1", "\0old"), ("v2", "\0old"), ("v3", "\0new")] {
+      write_file("{top}/logo.png", picture)
+    }
+
+    expect run_command("apply v2 v3 eu").exit_code == 0
+    scene()
+  })
+}
+
+// Both commands have to fail with this message, and change nothing.
+fn expect_refusal(operands: Str, message: Str) {
+  (files, entries, had_journal) = (all_files(), survey(), has_folder("eu/.follow"))
+  for command in ["plan", "apply"] {
+    result = run_command("{command} {operands} eu")
+    expect result.exit_code == 1 and result.stdout == "" and result.stderr.contains(message)
+    expect all_files() == files and survey() == entries and has_folder("eu/.follow") == had_journal
+  }
+}
+
+test "a job that left a page behind isn't called done" with scenarios {
+  with_skipped_version(() => {
+    expect_refusal("v1 v3", "a/1.md was left behind")
+    expect run_command("apply v2 v3 eu").stdout.contains("already followed")
+  })
+}
+
 test "a job that moved nothing can be reverted" with scenarios {
   with_trees("a=A b=B", "x/a=A b=B", "a", () => {
     write_original("newer", "x/a=A y/b=B")
