@@ -689,6 +689,43 @@ test "whatever its history, the translation mirrors the version that it last fol
   })
 }
 
+type Versions = List<Version> where 1 <= it.size <= 3
+
+fn Version.paths(self) -> List<Text> { Page.all.filter_map(page => @path_of(page)) }
+
+test "the last AFTER moves nothing, and is only called followed if nothing was left behind" (
+  versions: Versions,
+  strays: List<Slot>,
+  has_stray_notes: Bool,
+  claimed: Version,
+) with scenarios {
+  set_time_limit(120s)
+  with_trees("start/a=a start/b=b", "", "start/a", () => {
+    var current = versions[0], last_before: Version? = none
+    expect run_command("apply old {current.check_out()} eu").exit_code == 0
+    for next in versions[1..] {
+      expect apply_between(current, next).exit_code == 0
+      if next != current { last_before = current }
+      current = next
+    }
+
+    for slot in strays { write_file("eu/{slot}", "stray") }
+    if has_stray_notes { write_file("eu/notes", "stray") }
+    for before in versions + [claimed] {
+      left = before.paths()
+        .filter(path => not current.paths().has(path) and read_file("eu/{path}") is not none)
+      operands = "{before.check_out()} {current.check_out()}"
+      if before != last_before and left.min() is some(first) {
+        expect_refusal(operands, "follow: {first} was left behind")
+      } else {
+        files = all_files()
+        expect run_command("apply {operands} eu").stdout.contains("already followed")
+        expect all_files() == files
+      }
+    }
+  })
+}
+
 // Runs `apply` under faults, `tries` times over, and then lets it finish.
 fn check_recovery(story: Story, tries: Int = 1, review: Str = "_review/1") {
   report = "{review}/report.txt"
