@@ -1,8 +1,10 @@
 // Each command returns what to print.
 import error
 import io
+import system
 import ./journal { Job, Journal }
 import ./legs
+import ./manuals { Manual }
 import ./obstacles
 import ./planning
 import ./repeats
@@ -115,7 +117,10 @@ fn next_journal(paths: Trees, top: io.Folder) -> Journal {
   before = trees.read_original(paths.before)
   after = trees.read_original(paths.after)
   paths.check_apart()
-  if saved is some(last) and last.after == after.digest() { return last }
+  if saved is some(last) and last.after == after.digest() {
+    check_followed(last, before, after, top)
+    return last
+  }
 
   change = tracing.learn(before, after)
   if saved is some(last)
@@ -133,6 +138,7 @@ fn next_journal(paths: Trees, top: io.Folder) -> Journal {
     after: after.digest(),
     unfinished: job,
     departures,
+    last_before: before.digest(),
   }
 
   // If nothing moves, the translation still mirrors this BEFORE, which may be used again.
@@ -142,7 +148,24 @@ fn next_journal(paths: Trees, top: io.Folder) -> Journal {
     after: after.digest(),
     unfinished: job,
     departures: repeats.still_away(last.departures, after) + departures,
+    last_before: before.digest(),
   }
+}
+
+// The last job led to this AFTER, but it may have been given the wrong BEFORE.
+fn check_followed(last: Journal, before: Manual, after: Manual, top: io.Folder) {
+  if (last.last_before else last.before) == before.digest() { return }
+  path = repeats.left_behind(before, after, trees.read_translation(top).entries) else return
+
+  // An older journal has no BEFORE for a job that only dropped untranslated pages.
+  if last.last_before is none
+      and repeats.departures(tracing.learn(before, after), before, after).is_empty() {
+    return
+  }
+
+  fail error.other(
+    "{system.unquoted_line(path)} was left behind, since the last job had another BEFORE"
+  )
 }
 
 fn new_job(change: Reorganization, top: io.Folder, top_path: Path) -> Job {

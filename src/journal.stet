@@ -16,11 +16,13 @@ pub data Job { report: Text, review: Text, legs: List<Leg> }
 
 // `after` is the version of the original that was last followed, and `before` is the BEFORE of the
 // last job that moved anything, there or in the translation. `departures` covers all jobs so far.
+// `last_before` is the BEFORE of the very last job, which older journals don't have.
 pub data Journal {
   before: Digest,
   after: Digest,
   unfinished: Job?,
   departures: List<Departure> = [],
+  last_before: Digest? = none,
 }
 
 pub Journal is Bytes { is_saved = true }
@@ -88,12 +90,7 @@ spec fn legs_of(job: Job?) -> [Leg] {
 }
 
 fn Journal.save(self, top: io.Folder, take unfinished: Job?) {
-  top.save(path, bytes.encode(Journal {
-    before: @before,
-    after: @after,
-    unfinished,
-    departures: @departures,
-  }))
+  top.save(path, bytes.encode(Journal { ..self, unfinished }))
 }
 
 // The review folder is gone by now, unless something is held in it.

@@ -289,6 +289,42 @@ test "a job that left a page behind isn't called done" with scenarios {
   })
 }
 
+test "what was left behind follows once the journal is removed" with scenarios {
+  with_skipped_version(() => {
+    remove_file("eu/.follow/journal")
+    expect run_command("apply v1 v3 eu").exit_code == 0
+    expect whereabouts() == ["a/1.md>x/1.md", "b/2.md>y/2.md", "b/3.md>y/3.md", "logo.png>logo.png"]
+  })
+}
+
+test "the file that's named as left behind is the first in byte order" with scenarios {
+  with_trees("a/1=A", "x/1=A", "a/1", () => {
+    expect run_command("apply old new eu").exit_code == 0
+    for path in ["b/1", "b 2"] {
+      for top in ["old", "eu"] { write_file("{top}/{path}", path) }
+    }
+
+    expect_refusal("old new", "follow: b 2 was left behind")
+  })
+}
+
+test "a journal without its last BEFORE still knows the last command" with scenarios {
+  with_trees("", "", "x b", () => {
+    for path in ["v1/a", "v2/x", "v3/x"] { write_file(path, "one\n") }
+    for path in ["v0/b", "v1/b", "v2/b"] { write_file(path, "two\n") }
+    write_file("v0/first", "one\n")
+
+    // This was saved after v1 v2 and v2 v3, before b was translated.
+    saved = "84bd07a7667bc704efa104a7667bc7b1c942f4e058202c8b08da5ce60398e1f19af0e5dccc744df274b8"
+      + "26abe585eaba68c5254348064161614178582038d1c3fea98da06f45c27fb1f17db5536177ac1250d43f"
+      + "f26541a697b223a0ac5820192c4f8704fd164098b6637dc4d10b464ec4905f213f30be2f7c0e52ad9d8b"
+      + "07e0"
+    write_file("eu/.follow/journal", codec.from_hex(saved) else panic("it's hex"))
+    expect run_command("apply v2 v3 eu").stdout.contains("already followed")
+    expect_refusal("v0 v3", "b was left behind")
+  })
+}
+
 test "a job that moved nothing can be reverted" with scenarios {
   with_trees("a=A b=B", "x/a=A b=B", "a", () => {
     write_original("newer", "x/a=A y/b=B")

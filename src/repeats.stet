@@ -1,5 +1,6 @@
 // Recognizes a BEFORE that the translation has already left behind, even if files have since been
 // added to it, removed from it or edited.
+import system
 import ./fingerprints { Digest }
 import ./manuals { Manual }
 import ./tracing { Reorganization }
@@ -50,4 +51,17 @@ pub fn is_stale(last: [Departure], before: Manual, change: Reorganization) -> Bo
     digest != departure.after
       and (digest == departure.before or change.fates[departure.path].leads() == departure.leads)
   })
+}
+
+// Returns the first of the translation's entries that's at a path that only BEFORE has.
+pub fn left_behind(before: Manual, after: Manual, entries: [Text]) -> Text? {
+  claim if result is some(path) {
+    entries.has(path) and before.digests().has(path) and not after.digests().has(path)
+  } else {
+    every path in entries { after.digests().has(path) or not before.digests().has(path) }
+  }
+
+  (old_files, new_files) = (before.digests(), after.digests())
+  left = entries.filter(path => old_files.has(path) and not new_files.has(path))
+  copy left.min_by(path => system.raw_name_bytes(path))
 }

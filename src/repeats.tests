@@ -26,6 +26,11 @@ test "the last AFTER is accepted, even with stray files and edits" {
   expect not is_refused("1=AB 2=CD stray=S", "2=AB 3=CD", before, "x=AB y=CD")
 }
 
+test "names that aren't UTF-8 are in byte order too" {
+  (latin, wide) = (system.decode_file_name([0xa1]), "é")
+  expect left_behind(manual("{wide}=A {latin}=B"), manual(""), [wide, latin]) == latin
+}
+
 test "the authors may make the same moves again" {
   expect not is_refused("a=A b=B", "a=B b=A", "a=B b=A stray=S", "a=A b=B")
 }
