@@ -325,6 +325,19 @@ test "a journal without its last BEFORE still knows the last command" with scena
   })
 }
 
+test "an older command that dropped a page doesn't take its replacement away" with scenarios {
+  with_trees("1=A 2=B 3=C", "1=A 3=C", each("1 2 3", "1 3"), () => {
+    write_original("newer", "1=A 2=P")
+    for operands in ["old new", "new newer"] {
+      expect run_command("apply {operands} eu").exit_code == 0
+    }
+
+    write_file("eu/2", "the new page")
+    write_original("old", each("", ".DS_Store=S", "2=BZ"))
+    expect_refusal("old new", "moved on from BEFORE")
+  })
+}
+
 test "a job that moved nothing can be reverted" with scenarios {
   with_trees("a=A b=B", "x/a=A b=B", "a", () => {
     write_original("newer", "x/a=A y/b=B")
