@@ -738,6 +738,60 @@ test "whatever its history, the translation mirrors the version that it last fol
   })
 }
 
+// Pages come and go at two paths. Each has one of a few texts, or none.
+type Wording = absent | first | second
+type Contents = List<[Wording; 2]> where 3 <= it.size <= 6
+
+fn check_out_contents(wordings: [Wording; 2]) -> Text {
+  top = "v-{wordings[0]}-{wordings[1]}"
+  write_original(top, "index=I")
+  for at, wording in wordings {
+    if wording is :absent { continue }
+    write_original(top, "{at}={Char(u8(Int('A') + 2 * Int(wording) + at))}")
+  }
+
+  top
+}
+
+test "a BEFORE is refused exactly while it has a page that was dropped and hasn't come back" (
+  history: Contents,
+  is_translated: Bool,
+  recalled: Slot,
+) with scenarios {
+  set_time_limit(120s)
+  with_trees("", "", "index", () => {
+    var away = List<(Int, Wording)>()
+    for job in 1..history.size {
+      (before, after) = (history[job - 1], history[job])
+      for at, wording in before {
+        if wording is :absent { continue }
+        if is_translated { write_file("eu/{at}", wording.name) }
+        if after[at] is :absent { away.push((at, wording)) }
+      }
+
+      away.retain(((at, wording)) => after[at] != wording)
+      operands = "{check_out_contents(before)} {check_out_contents(after)}"
+      expect run_command("apply {operands} eu").exit_code == 0
+    }
+
+    // This AFTER is new, and keeps every page, so that only BEFORE can be at fault.
+    before = history[recalled]
+    write_original("next", "index=I news=N")
+    for at in 0..before.size {
+      if read_file("{check_out_contents(before)}/{at}") is some(text) {
+        write_file("next/{at}", text)
+      }
+    }
+
+    operands = "{check_out_contents(before)} next"
+    if away.any(((at, wording)) => before[at] == wording) {
+      expect_refusal(operands, "moved on from BEFORE")
+    } else {
+      expect run_command("apply {operands} eu").exit_code == 0
+    }
+  })
+}
+
 type Versions = List<Version> where 1 <= it.size <= 3
 
 fn Version.paths(self) -> List<Text> { Page.all.filter_map(page => @path_of(page)) }

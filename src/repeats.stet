@@ -11,6 +11,12 @@ pub data Departure { path: Text, leads: List<Text>, before: Digest, after: Diges
 
 // A dropped page isn't listed. Its translation went to review, where nothing moves again.
 pub fn departures(change: Reorganization, before: Manual, after: Manual) -> List<Departure> {
+  claim every path, digest in before.digests() {
+    if change.fates.get(path) is some(fate) and fate.leads() != [path] {
+      any page in result { page.path == path and page.before == digest }
+    }
+  }
+
   new_digests = after.digests()
   before.digests().filter_map((path, digest) => {
     leads = change.fates[path].leads()
