@@ -141,10 +141,12 @@ fn next_journal(paths: Trees, top: io.Folder) -> Journal {
     last_before: before.digest(),
   }
 
-  // If nothing moves, the translation still mirrors this BEFORE, which may be used again.
+  // If nothing moves, the translation still mirrors this BEFORE, which may be used again. So may
+  // the one before it once its dropped pages are back, which only the departures can tell.
   is_idle = job.legs.is_empty() and departures.is_empty()
+  earlier = if repeats.restores_a_drop(last.departures, after) { none } else { last.before }
   Journal {
-    before: if is_idle { last.before } else { before.digest() },
+    before: if is_idle { earlier } else { before.digest() },
     after: after.digest(),
     unfinished: job,
     departures: repeats.still_away(last.departures, after) + departures,
@@ -159,7 +161,8 @@ fn check_followed(last: Journal, before: Manual, after: Manual, top: io.Folder) 
 
   // An older journal has no BEFORE for a job that only dropped untranslated pages.
   if last.last_before is none
-      and repeats.departures(tracing.learn(before, after), before, after).is_empty() {
+      and repeats.departures(tracing.learn(before, after), before, after)
+        .all(page => page.is_drop()) {
     return
   }
 

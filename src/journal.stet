@@ -15,10 +15,11 @@ pub const path = ".follow/journal"
 pub data Job { report: Text, review: Text, legs: List<Leg> }
 
 // `after` is the version of the original that was last followed, and `before` is the BEFORE of the
-// last job that moved anything, there or in the translation. `departures` covers all jobs so far.
+// last job that moved or dropped anything, until a dropped page is restored. `departures` covers
+// all jobs so far.
 // `last_before` is the BEFORE of the very last job, which older journals don't have.
 pub data Journal {
-  before: Digest,
+  before: Digest?,
   after: Digest,
   unfinished: Job?,
   departures: List<Departure> = [],

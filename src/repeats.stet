@@ -5,11 +5,12 @@ import ./fingerprints { Digest }
 import ./manuals { Manual }
 import ./tracing { Reorganization }
 
-// A page of the original that lives on elsewhere. `before` is what it held when it left, and
-// `after` is what its path holds in the version that was last followed.
+// A page of the original that lives on elsewhere, or was dropped. `before` is what it held when it
+// left, and `after` is what its path holds in the version that was last followed.
 pub data Departure { path: Text, leads: List<Text>, before: Digest, after: Digest? }
 
-// A dropped page isn't listed. Its translation went to review, where nothing moves again.
+pub fn Departure.is_drop(self) -> Bool { @leads.is_empty() }
+
 pub fn departures(change: Reorganization, before: Manual, after: Manual) -> List<Departure> {
   claim every path, digest in before.digests() {
     if change.fates.get(path) is some(fate) and fate.leads() != [path] {
@@ -20,7 +21,7 @@ pub fn departures(change: Reorganization, before: Manual, after: Manual) -> List
   new_digests = after.digests()
   before.digests().filter_map((path, digest) => {
     leads = change.fates[path].leads()
-    if leads.is_empty() or leads == [path] { return none }
+    if leads == [path] { return none }
     Departure { path, leads, before: digest, after: copy new_digests.get(path) }
   })
 }
@@ -39,8 +40,14 @@ pub fn still_away(earlier: [Departure], after: Manual) -> List<Departure> {
     .filter(page => page.after != page.before)
 }
 
+pub fn restores_a_drop(earlier: [Departure], after: Manual) -> Bool {
+  digests = after.digests()
+  earlier.any(page => page.is_drop() and digests.get(page.path) == page.before)
+}
+
 // Whether a page that has left is still at its old path in this BEFORE. A page that has been edited
-// is known by going the same way again.
+// is known by going the same way again. But stray files, such as an editor's backups, are dropped
+// time after time, so a second drop only counts where a new page has taken the path.
 pub fn is_stale(last: [Departure], before: Manual, change: Reorganization) -> Bool {
   // A page that's still where it was is always noticed, and the last AFTER's own files never are.
   claim if any page in last {
@@ -54,8 +61,9 @@ pub fn is_stale(last: [Departure], before: Manual, change: Reorganization) -> Bo
   digests = before.digests()
   last.any(departure => {
     digest = digests.get(departure.path) else return false
-    digest != departure.after
-      and (digest == departure.before or change.fates[departure.path].leads() == departure.leads)
+    goes_again = change.fates[departure.path].leads() == departure.leads
+      and (not departure.is_drop() or departure.after is not none)
+    digest != departure.after and (digest == departure.before or goes_again)
   })
 }
 

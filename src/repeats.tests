@@ -21,9 +21,19 @@ test "a page that was split or merged has left too" {
   expect is_refused("a=AB b=C", "a=ABC", "a=AB b=C stray=S", "a=ABC")
 }
 
+test "a dropped page is known, and so is an edited one if its path has a new page" {
+  expect is_refused("a=A b=B", "a=A", "a=A b=B stray=S", each("a=A", "x=A b=B"))
+  expect is_refused("a=A b=B", "b=A", "x=A b=BZ", "x=A")
+}
+
+test "a stray file may be dropped again and again, unless it's the very same" {
+  expect not is_refused("a=A stray=S", "x=A", "x=A stray=T", "y=A")
+  expect is_refused("a=A stray=S", "x=A", "x=A stray=S", "y=A")
+}
+
 test "the last AFTER is accepted, even with stray files and edits" {
   before = each("2=AB 3=CD", "2=AB 3=CD stray=S", "2=ABY 3=CDZ")
-  expect not is_refused("1=AB 2=CD stray=S", "2=AB 3=CD", before, "x=AB y=CD")
+  expect not is_refused("1=AB 2=CD stray=R", "2=AB 3=CD", before, "x=AB y=CD")
 }
 
 test "names that aren't UTF-8 are in byte order too" {
