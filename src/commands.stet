@@ -182,7 +182,7 @@ fn new_job(change: Reorganization, top: io.Folder, top_path: Path) -> Job {
   placements = planning.plan(change, entries)
   route = legs.route(placements, folders, review)
   obstacles.check(top, top_path, folders, route)
-  Job { report: report.describe(change.folder_moves, placements, review), legs: route, review }
+  Job { report: report.describe(change, placements, review), legs: route, review }
 }
 
 // Otherwise, moving the translation's files could move the original's.

@@ -257,6 +257,18 @@ test "an older command isn't carried out again after a later job" with scenarios
   })
 }
 
+const guessing_report = """
+  Folder moves:
+    b/ -> y/
+
+  Matched by name only:
+    b/3.md -> y/3.md
+    logo.png stays
+
+  2 following, 0 for review, 2 staying.
+
+  """
+
 // The translation mirrors v1, but has followed from v2 to v3 by mistake.
 fn with_skipped_version(scene: fn()) {
   with_trees("", "", "a/1.md b/2.md b/3.md logo.png", () => {
@@ -267,7 +279,7 @@ fn with_skipped_version(scene: fn()) {
       write_file("{top}/logo.png", picture)
     }
 
-    expect run_command("apply v2 v3 eu").exit_code == 0
+    expect run_command("apply v2 v3 eu") == CommandResult { stdout: guessing_report }
     scene()
   })
 }

@@ -1,9 +1,11 @@
-// Explains a plan to a person. A page whose move a folder's rule already explains isn't listed.
+// Explains a plan to a person. A page whose move a folder's rule already explains isn't listed,
+// unless it was matched by its name alone.
 import printf
 import ./planning { Placement, Reason }
-import ./folder_moves { FolderMoves }
+import ./tracing { Reorganization }
 
-pub fn describe(moves: FolderMoves, placements: [Placement], review: Str) -> Text {
+pub fn describe(change: Reorganization, placements: [Placement], review: Str) -> Text {
+  moves = change.folder_moves
   var exceptions = List<Text>(), extras = List<Text>(), held = List<Text>(), staying = 0
   for placement in placements {
     from = placement.from
@@ -21,10 +23,18 @@ pub fn describe(moves: FolderMoves, placements: [Placement], review: Str) -> Tex
     }
   }
 
+  guesses = placements.filter_map(placement => {
+    from = placement.from
+    to = try placement.destination()
+    if not change.rewritten.has(from) { return none }
+    if to == from { "{from} stays" } else { "{from} -> {to}" }
+  })
+
   rules = moves.rules.map((from, to) => "{folder_name(from)} -> {folder_name(to)}")
   moving = placements.size - staying - held.size
   section("Folder moves", rules)
     + section("Exceptions", exceptions)
+    + section("Matched by name only", guesses)
     + section("Local extras carried along", extras)
     + section("For review, in {review}/", held)
     + "{moving} following, {held.size} for review, {staying} staying.\n"

@@ -4,7 +4,7 @@ import ./tracing
 
 fn report_of(story: Story) -> Text {
   change = tracing.learn(manual(story.before), manual(story.after))
-  describe(change.folder_moves, planning.plan(change, story.entries()), "_review/1")
+  describe(change, planning.plan(change, story.entries()), "_review/1")
 }
 
 fn lines_under(heading: Str, report: Str) -> List<Text> {
@@ -40,6 +40,7 @@ test "a reader can tell from the report where every entry goes" (plot: Plot) {
   }
 
   for from, to in exceptions { expect by_folder_moves(moves, from) != to }
+  expect lines_under("Matched by name only", report).is_empty()
   staying = story.endings.count(((from, to)) => from == to)
   following = story.endings.size - staying - held.size
   expect report.ends_with("{following} following, {held.size} for review, {staying} staying.\n")
@@ -85,4 +86,63 @@ test "if the authors moved one folder, one move says it all" (
 
   // The only file of a whole tree is said to move by itself.
   expect exceptions.is_empty() or folders.is_empty()
+}
+
+test "a page that was matched by name only may be an exception too" {
+  story = Story {
+    before: "a/1=A a/2=B a/3=C a/4=D a/.keep=",
+    after: "x/1=A x/2=B a/3=Y x/4=Z x/.keep=",
+    endings: [("a/.keep", "x/.keep"), ("a/3", "a/3"), ("a/g", "x/g")],
+  }
+
+  expect report_of(story) == """
+    Folder moves:
+      a/ -> x/
+
+    Exceptions:
+      a/3 stays
+
+    Matched by name only:
+      a/3 stays
+
+    Local extras carried along:
+      a/g -> x/g
+
+    2 following, 0 for review, 1 staying.
+
+    """
+}
+
+// With so few names and paragraphs, pages are often empty, identical, merged or replaced.
+type Paragraphs = List<Name> where it.size <= 2
+type Files = List<(Name?, Name, Paragraphs)> where 2 <= it.size <= 8
+
+fn tree_of(files: Files) -> Map<Text, List<Name>> {
+  Map.of(files, ((folder, name, paragraphs)) => {
+    (if folder is some(above) { "{above}/{name}.md" } else { "{name}.md" }, copy paragraphs)
+  })
+}
+
+fn listing(tree: Map<Text, List<Name>>) -> Text {
+  tree.map((path, text) => "{path}={text.map(paragraph => paragraph.name).join("")}").join(" ")
+}
+
+test "a page that follows with none of its text is always listed" (older: Files, newer: Files) {
+  (before, after) = (tree_of(older), tree_of(newer))
+  change = tracing.learn(manual(listing(before)), manual(listing(after)))
+  placements = planning.plan(change, before.keys())
+  listed = moves_under("Matched by name only", describe(change, placements, "_review/1"))
+  for placement in placements {
+    from = placement.from
+    some(to) = placement.destination() else {
+      expect not listed.has(from)
+      continue
+    }
+
+    if before[from] == after[to] {
+      expect not listed.has(from)
+    } else if not before[from].any(paragraph => after[to].has(paragraph)) {
+      expect listed.get(from) == to
+    }
+  }
 }

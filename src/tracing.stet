@@ -22,9 +22,11 @@ pub fn Fate.leads(self) -> List<Text> {
   }
 }
 
-// All that was learned from the original. Every old file has a fate.
+// All that was learned from the original. Every old file has a fate. `rewritten` has those that
+// were traced by their names alone.
 pub type Reorganization {
   pub readonly fates: Map<Text, Fate>,
+  pub readonly rewritten: Set<Text>,
   pub readonly folder_moves: FolderMoves,
   pub readonly old_folders: Set<Text>,
   pub readonly new_files: Set<Text>,
@@ -58,13 +60,14 @@ pub fn learn(before: Manual, after: Manual) -> Reorganization {
   pairs.match_plain_cases(families)
   pairs.match_lookalikes(families)
   pairs.match_remains(families)
-  pairs.match_rewrites(families, new_paths)
+  rewritten = pairs.match_rewrites(families, new_paths)
 
   fates = pairs.fates(families)
   Reorganization {
     folder_moves: folder_moves.learn(trails_of(fates)),
     old_folders: names.folders_of(fates.keys()),
     fates,
+    rewritten,
     new_files: Set.of(new_paths),
     new_folders: names.folders_of(new_paths),
   }
@@ -154,19 +157,29 @@ fn Pairs.match_remains(edit self, families: [Family]) {
 }
 
 // A rewritten page or a retaken screenshot is known by standing where the old one would be.
-fn Pairs.match_rewrites(edit self, families: [Family], new_paths: [Text]) {
+// Returns the old files that this matches, apart from those that were empty and still are.
+fn Pairs.match_rewrites(edit self, families: [Family], new_paths: [Text]) -> Set<Text> {
   moves = @folder_moves()
   var vanished = List<Text>(), spoken_for = Set<Text>()
   for family in families {
     fate = @leftover_fate(family)
     spoken_for.extend(fate.leads())
     if not family.is_blank { spoken_for.extend(family.successors) }
-    if fate is :dropped { vanished.extend(family.members) }
+    if fate is :dropped {
+      vanished.extend(family.members.filter(path => not @new_paths.has(path)))
+    }
   }
 
   unexplained = new_paths.filter(path => not spoken_for.has(path))
   @match_by(vanished, unexplained, path => moves.predict(path), path => path)
   @match_by(vanished, unexplained, path => path, path => path)
+
+  blanks = families.filter(family => family.is_blank)
+  old_blanks = Set.of(blanks.flat_map(family => family.members))
+  new_blanks = Set.of(blanks.flat_map(family => family.successors))
+  Set.of(vanished.filter(from => {
+    @new_paths.get(from) is some(to) and not (old_blanks.has(from) and new_blanks.has(to))
+  }))
 }
 
 // Pairs each unmatched old and new file that are alone in having the same key.
