@@ -37,6 +37,9 @@ pub fn plan(paths: Trees) -> Text {
 pub fn apply(paths: Trees) -> Text {
   claim before Journal.finish(finished, _) { last next_journal returned next and finished == next }
 
+  // So a command that's refused changes nothing.
+  claim never uses files except [files.read, io.Folder.open_to_edit, io.Folder.lock, Journal.finish]
+
   top = io.Folder.open_to_edit(paths.translation)
   _lock = top.lock()
   next = next_journal(paths, top)
@@ -106,6 +109,11 @@ fn next_journal(paths: Trees, top: io.Folder) -> Journal {
         }))
   }
 
+  // No job is taken on for folders that are plainly wrong.
+  claim if succeeds {
+    new_job never called or (last tracing.learn returned change and change.shares_contents)
+  }
+
   saved = journal.load(top)
   if saved is some(last) and last.unfinished is not none {
     Log.line(
@@ -132,6 +140,8 @@ fn next_journal(paths: Trees, top: io.Folder) -> Journal {
   }
 
   job = new_job(change, top, paths.translation)
+  if not change.shares_contents { fail error.other("AFTER has none of BEFORE's contents") }
+
   departures = repeats.departures(change, before, after)
   some(last) = saved else return Journal {
     before: before.digest(),

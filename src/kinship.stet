@@ -14,6 +14,10 @@ pub data Family {
   remains: Remains,
 }
 
+pub fn Family.is_found(self) -> Bool {
+  not @is_blank and (not @successors.is_empty() or @remains is not :gone)
+}
+
 // An eroded page has lost much of its text, and `main` has the most of what's left. It was edited
 // if `main` stands in its place, and otherwise split into `parts`.
 pub type Remains =

@@ -183,6 +183,21 @@ test "wrong operands are refused" with scenarios {
   })
 }
 
+test "an AFTER with none of BEFORE's contents is refused" with scenarios {
+  after = each("", "README.md=P g/.keep=", "README.md=P g/a.md=Q")
+  with_trees("README.md=A g/a.md=B g/.keep=", after, "README.md g/a.md g/glosategia.md", () => {
+    io.make_folders("new") catch e { panic("{e}") }
+    expect_refusal("old new", "follow: AFTER has none of BEFORE's contents\n")
+  })
+}
+
+test "one page that's found by its contents is enough" with scenarios {
+  after = each("a=ABC", "x=ABC", "x=ABZ", "a=AYZ", "x=A y=B z=C", "x=ABCDEF", "x=ABC y=ABC")
+  with_trees("a=ABC b=DEF", after, "a b", () => {
+    expect run_command("apply old new eu").exit_code == 0
+  })
+}
+
 // A swap is the change that a repeat would undo.
 fn with_swap(scene: fn()) {
   with_trees("a=A b=B d/c=C e=E", "a=B b=A x/c=C", "a b d/c d/g e", scene)
@@ -592,6 +607,8 @@ test "whatever the trees, every file arrives where the plan says" (
 }
 
 // Each file holds its first path. One that's named "link" is a symbolic link to that instead.
+// If the story's folders are plainly wrong, this checks that they're refused, in place of the
+// scene.
 fn with_story(story: Story, scene: fn()) {
   with_trees(story.before, story.after, "", () => {
     for top in ["old", "new", "eu"] {
@@ -602,7 +619,7 @@ fn with_story(story: Story, scene: fn()) {
       write_entry(path) catch e { panic("{e}") }
     }
 
-    scene()
+    if story.refusal() is some(message) { expect_refusal("old new", message) } else { scene() }
   })
 }
 

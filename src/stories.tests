@@ -49,6 +49,22 @@ pub data Story {
 
 pub fn Story.entries(self) -> List<Text> { @endings.map(((from, _)) => from) }
 
+// Returns why the command should be refused, if it should.
+pub fn Story.refusal(self) -> Text? {
+  (before, after) = (files_in(@before), files_in(@after))
+  is_found =
+    before.any((_, text) => after.any((_, other) => text.chars.any(c => other.contains("{c}"))))
+  if not is_found { return "AFTER has none of BEFORE's contents" }
+  none
+}
+
+fn files_in(original: Str) -> Map<Text, Text> {
+  Map.of(original.words().list(), word => {
+    (path, some(text)) = word.cut('=') else panic("a file has an =")
+    ("{path}", "{text}")
+  })
+}
+
 // `heirs` are the new files that have its text.
 data OldPage { path: Text, heirs: List<Text>, ending: Text, is_translated: Bool }
 data Original { old_pages: List<OldPage>, before: Map<Text, Text>, after: Map<Text, Text> }

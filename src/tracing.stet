@@ -23,10 +23,12 @@ pub fn Fate.leads(self) -> List<Text> {
 }
 
 // All that was learned from the original. Every old file has a fate. `rewritten` has those that
-// were traced by their names alone.
+// were traced by their names alone. `shares_contents` says that some old file, other than an empty
+// one, was found by its contents.
 pub type Reorganization {
   pub readonly fates: Map<Text, Fate>,
   pub readonly rewritten: Set<Text>,
+  pub readonly shares_contents: Bool,
   pub readonly folder_moves: FolderMoves,
   pub readonly old_folders: Set<Text>,
   pub readonly new_files: Set<Text>,
@@ -68,6 +70,7 @@ pub fn learn(before: Manual, after: Manual) -> Reorganization {
     old_folders: names.folders_of(fates.keys()),
     fates,
     rewritten,
+    shares_contents: families.any(family => family.is_found()),
     new_files: Set.of(new_paths),
     new_folders: names.folders_of(new_paths),
   }
