@@ -111,7 +111,9 @@ fn next_journal(paths: Trees, top: io.Folder) -> Journal {
 
   // No job is taken on for folders that are plainly wrong.
   claim if succeeds {
-    new_job never called or (last tracing.learn returned change and change.shares_contents)
+    new_job never called
+      or ((last tracing.learn returned change and change.shares_contents)
+        and last trees.may_mirror returned true)
   }
 
   saved = journal.load(top)
@@ -141,6 +143,9 @@ fn next_journal(paths: Trees, top: io.Folder) -> Journal {
 
   job = new_job(change, top, paths.translation)
   if not change.shares_contents { fail error.other("AFTER has none of BEFORE's contents") }
+  if not trees.may_mirror(top, paths.before, paths.after) {
+    fail error.other("TRANSLATION doesn't mirror BEFORE")
+  }
 
   departures = repeats.departures(change, before, after)
   some(last) = saved else return Journal {

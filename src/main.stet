@@ -53,6 +53,10 @@ claim before trees.read_original(_) {
   last journal.load returned saved and saved?.unfinished is none
 }
 
+claim before trees.may_mirror(_, _, _) {
+  last journal.load returned saved and saved?.unfinished is none
+}
+
 // Rearranges a translation in the way that its original was rearranged.
 type Command =
   | plan(before: cli.File, after: cli.File, translation: cli.File)   // show what would move

@@ -198,6 +198,33 @@ test "one page that's found by its contents is enough" with scenarios {
   })
 }
 
+fn with_move_to_docs(translation: Str, scene: fn()) {
+  with_trees(
+    "1.md=A 2.md=B .gitignore=G",
+    "docs/1.md=A docs/2.md=B .gitignore=G",
+    translation,
+    scene,
+  )
+}
+
+test "an unrelated translation is refused" with scenarios {
+  with_move_to_docs("photos/cat.jpg taxes.txt .gitignore {each("", "_review/1/1.md")}", () => {
+    expect_refusal("old new", "follow: TRANSLATION doesn't mirror BEFORE\n")
+
+    // If AFTER is wrong too, that's said first.
+    write_original("other", "x=Z")
+    expect_refusal("old other", "AFTER has none of BEFORE's contents")
+  })
+}
+
+test "a translation is accepted if it's empty, or shares any path" with scenarios {
+  translation = each(".git/HEAD", "_review/1/x .a", "1.md taxes", "docs/glosategia", "img/bat")
+  with_move_to_docs(translation, () => {
+    io.make_folders("old/img") catch e { panic("{e}") }
+    expect run_command("apply old new eu").exit_code == 0
+  })
+}
+
 // A swap is the change that a repeat would undo.
 fn with_swap(scene: fn()) {
   with_trees("a=A b=B d/c=C e=E", "a=B b=A x/c=C", "a b d/c d/g e", scene)

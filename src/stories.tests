@@ -55,7 +55,19 @@ pub fn Story.refusal(self) -> Text? {
   is_found =
     before.any((_, text) => after.any((_, other) => text.chars.any(c => other.contains("{c}"))))
   if not is_found { return "AFTER has none of BEFORE's contents" }
-  none
+
+  known = (before.keys() + after.keys()).flat_map(path => paths_to(path))
+  visible = @entries().filter(path => not path.starts_with(".") and not is_in(path, "_review/"))
+  if visible.is_empty() or visible.any(path => paths_to(path).any(step => known.has(step))) {
+    return none
+  }
+
+  "TRANSLATION doesn't mirror BEFORE"
+}
+
+// Returns the paths of an entry and of the folders above it, with no slashes at their ends.
+fn paths_to(path: Str) -> List<Text> {
+  (folders_above(path)[1..] + [path]).map(step => "{step.trim_suffix("/")}")
 }
 
 fn files_in(original: Str) -> Map<Text, Text> {

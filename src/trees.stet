@@ -63,6 +63,14 @@ pub fn read_translation(top: io.Folder) -> Translation {
   }
 }
 
+// Whether a translation is empty, or has a file or folder at a path that an original has, apart
+// from hidden names and the review folder. Trees that share a path share its first name.
+pub fn may_mirror(top: io.Folder, before: Path, after: Path) -> Bool {
+  own = top.list_names().filter(name => not name.starts_with(".") and not names.is_reserved(name))
+  theirs = Set.of(io.list_names(before) + io.list_names(after))
+  own.is_empty() or own.any(name => theirs.has(name))
+}
+
 pub fn access_to(top: io.Folder, folder: Str) -> Access {
   details = if folder.is_empty() {
     file_details.metadata_of(top)
