@@ -47,9 +47,9 @@ The disk
 - A second run waits for the first.
 - While a job is unfinished, both commands use its saved plan and say so, whichever originals they're given. A file that someone has removed meanwhile is reported and skipped. One that's in the way stops the job until a person moves it.
 - After a job, the same AFTER moves nothing, and counts as already followed. But if BEFORE isn't that job's, and the translation has a file at a path where BEFORE has one and AFTER doesn't, both commands fail and name the first in byte order as left behind. An older journal may lack that job's BEFORE, so with one, a command that only drops pages passes for the last command.
-- So if a reorganization was followed by hand and the authors then revert it, nothing moves until `.follow/` is removed.
+- If a reorganization was followed by hand and the authors then revert it, nothing moves until `.follow/` is removed.
 - A job counts even if it only moves or drops pages that aren't translated. Until one has moved or dropped something, in the original or the translation, no `.follow/` is made.
-- With any other AFTER, a BEFORE that the translation no longer mirrors is refused. That's the BEFORE of the last job that moved or dropped anything, or one in which a page that any job moved, split, merged or dropped is still at its old path. If the file there has been edited, it's taken for that page only if it would go the same way again, and for a dropped page, only if the last AFTER has a file at that path. That holds even if the authors really did make the move twice. The last AFTER is always accepted as BEFORE.
+- With any other AFTER, a BEFORE that the translation no longer mirrors is refused. That's the BEFORE of the last job that moved or dropped anything, or one in which a page that any job moved, split, merged or dropped is still at its old path. If the file there has been edited, it's taken for that page only if it would go the same way again, even if the authors really did make that move twice. An edited page that would be dropped again only counts if the last AFTER has a file at its path. The last AFTER is always accepted as BEFORE.
 - A stray file that only BEFORE had counts as a dropped page, so a later BEFORE with the very same file is refused.
 - A dropped page causes no refusal once a version that has it again, unchanged and at its old path, has been followed. Older journals don't know of earlier drops.
 - After all other checks, a new job is refused if no file of BEFORE is found in AFTER by its contents, whether kept, moved, edited, split or merged. Empty files and rewrites don't count, so an empty BEFORE is refused too.
