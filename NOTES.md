@@ -1,7 +1,7 @@
 # Notes
 
 ## Open questions
-- **Is a dropped page "restored" if it comes back edited, or at another path?** Taken not to be, since the journal has only its digest, and can't tell it from a new page. The version that has it is accepted as BEFORE, but the one from before the drop stays refused.
+- **If a file's ending changes as it moves, which name makes it a page?** Taken to be the old one, since its contents aren't converted. So `a.md` is read as Markdown even if it becomes `a.rst`, and `a.txt` isn't read even if it becomes `a.md`.
 
 ## Rules that must always hold
 1. None of my translated files is changed, overwritten or lost, even if the program is killed or the power fails.
@@ -12,6 +12,10 @@
 6. Running my last command again finishes an interrupted job, and otherwise succeeds and moves nothing.
 7. A refused command changes nothing, not even the record of what was followed.
 8. A page that follows on its name alone is always listed.
+9. With the patch used, each mended link leads to the file that it led to before, and no other byte of any page differs.
+10. The program itself changes no page, and `links` changes nothing at all.
+11. A job's patch is the same before, during and after the job.
+12. Links never change where a file goes.
 
 ## Other rules
 Tracing
@@ -38,6 +42,18 @@ The report
 - A folder move is printed only if some page of the original went to the folder that it names, even under a new name, and the moves further up don't already say so.
 - A page with no single match names two of its candidates. Identical pages that were split or merged name at most ten files each.
 
+Links
+- `href` and `src` count in any case, but only as whole names inside a tag. Tags in comments and scripts count too.
+- Markdown is read much as CommonMark has it, but a fence may be indented by any amount, a definition may follow a line of text, and indented code isn't skipped. `[^1]:` begins a footnote, and not a definition.
+- A target is read as its page would show it, so `&amp;` and Markdown's `\_` stand for one character. A `%` that begins no escape stands for itself. The `<` and `>` around a target aren't part of it.
+- Targets are followed by their names, as a browser does, and never through a symbolic link. One that names a symbolic link follows it as it would any file.
+- A target that climbs out of the translation and comes back in, by the folder's real name, names a file of the translation. A place outside needn't exist, and may be a folder, which keeps its last slash.
+- A link into `_review` or `.follow` counts as leading nowhere, even if an earlier job left a file there.
+- Lines are numbered as `patch` does, by their line feeds.
+- A page in UTF-16 counts as one that can't be read. The warning is given when a job is planned, and isn't repeated with its saved patch.
+- In the patch, a name with a space, a quote, a backslash, a control character or bytes that aren't UTF-8 is quoted as in C.
+- Any later job replaces the saved patch, even one that moves nothing.
+
 The disk
 - The translation is rearranged in place.
 - Symbolic links are moved and never followed. Pipes and empty folders are carried like files, and a folder that the moves leave empty is removed.
@@ -45,12 +61,12 @@ The disk
 - A new folder gets the owner, where the user may set it, and the mode of the folder that it stands for, with full access for its owner. ACLs and attributes of folders aren't copied. A folder that already exists keeps its own. `.follow` and `_review` stand for the top, but the journal and the reports get the user's usual mode.
 - Nothing moves if the translation and an original are inside one another, or if a folder that has to change is read-only or on another disk.
 - A second run waits for the first.
-- While a job is unfinished, both commands use its saved plan and say so, whichever originals they're given. A file that someone has removed meanwhile is reported and skipped. One that's in the way stops the job until a person moves it.
-- After a job, the same AFTER moves nothing, and counts as already followed. But if BEFORE isn't that job's, and the translation has a file at a path where BEFORE has one and AFTER doesn't, both commands fail and name the first in byte order as left behind. An older journal may lack that job's BEFORE, so with one, a command that only drops pages passes for the last command.
+- While a job is unfinished, all commands use its saved plan and say so, whichever originals they're given. A file that someone has removed meanwhile is reported and skipped. One that's in the way stops the job until a person moves it.
+- After a job, the same AFTER moves nothing, and counts as already followed. But if BEFORE isn't that job's, and the translation has a file at a path where BEFORE has one and AFTER doesn't, all commands fail and name the first in byte order as left behind. An older journal may lack that job's BEFORE, so with one, a command that only drops pages passes for the last command.
 - If a reorganization was followed by hand and the authors then revert it, nothing moves until `.follow/` is removed.
 - A job counts even if it only moves or drops pages that aren't translated. Until one has moved or dropped something, in the original or the translation, no `.follow/` is made.
 - With any other AFTER, a BEFORE that the translation no longer mirrors is refused. That's the BEFORE of the last job that moved or dropped anything, or one in which a page that any job moved, split, merged or dropped is still at its old path. If the file there has been edited, it's taken for that page only if it would go the same way again, even if the authors really did make that move twice. An edited page that would be dropped again only counts if the last AFTER has a file at its path. The last AFTER is always accepted as BEFORE.
 - A stray file that only BEFORE had counts as a dropped page, so a later BEFORE with the very same file is refused.
-- A dropped page causes no refusal once a version that has it again, unchanged and at its old path, has been followed. Older journals don't know of earlier drops.
+- A dropped page causes no refusal once a version that has it again, unchanged and at its old path, has been followed. If it comes back edited or at another path, that version is accepted as BEFORE, but the one from before the drop stays refused. Older journals don't know of earlier drops.
 - After all other checks, a new job is refused if no file of BEFORE is found in AFTER by its contents, whether kept, moved, edited, split or merged. Empty files and rewrites don't count, so an empty BEFORE is refused too.
 - Last, it's refused if the translation isn't empty, and has no file or folder at a path that either original has. `_review` and hidden names at the top count for neither.
