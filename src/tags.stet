@@ -1,0 +1,57 @@
+// Finds the `href` and `src` values in HTML tags. A page is bytes, since its encoding is unknown.
+
+// Where something is written in a page.
+pub data Span { start: Size, end: Size }
+
+pub const whitespace = ascii_set(" \t\r\n\u{c}")
+
+// Brackets and backticks end a name too, so that a stray `<` can't swallow the Markdown after it.
+const name_ends = ascii_set(" \t\r\n\u{c}<>=/\"'[]`")
+const bare_value_ends = ascii_set(" \t\r\n\u{c}<>")
+
+// Returns the targets of a whole page, in order.
+pub fn targets(page: [u8]) -> List<Span> {
+  var found = List<Span>(), at = 0
+  while page[at..].find('<') is some(distance) { at = read_tag(page, at + distance, edit found) }
+  found
+}
+
+// Adds the targets of the tag whose `<` is at `start`, and returns where its attributes end.
+pub fn read_tag(text: [u8], start: Size, edit found: List<Span>) -> Size {
+  if text.get(start + 1) is not some('a'..='z' | 'A'..='Z') { return start + 1 }
+
+  var at = end_of(text, start + 1, name_ends)
+  loop {
+    name_start = text.skip(at, whitespace)
+    name = text[name_start..end_of(text, name_start, name_ends)]
+    if name.is_empty() { return at }
+
+    at = text.skip(name_start + name.size, whitespace)
+    if text.get(at) != '=' { continue }
+
+    at = text.skip(at + 1, whitespace)
+    if text.get(at) is some(quote) and quote is '"' | '\'' {
+      size = text[at + 1..].find(quote) else return at
+      if name.equals_no_case_ascii("href") or name.equals_no_case_ascii("src") {
+        add_target(text, Span { start: at + 1, end: at + 1 + size }, edit found)
+      }
+
+      at += size + 2
+    } else {
+      at = end_of(text, at, bare_value_ends)
+    }
+  }
+}
+
+// As in a browser, the whitespace around a target isn't part of it. One that's broken over several
+// lines is left out.
+pub fn add_target(text: [u8], written: Span, edit found: List<Span>) {
+  start = text[..written.end].skip(written.start, whitespace)
+  target = text[start..written.end].trim_end_chars(whitespace)
+  if target.is_empty() or target.has('\n') or target.has('\r') { return }
+  found.push(Span { start, end: start + target.size })
+}
+
+fn end_of(text: [u8], start: Size, ends: AsciiSet) -> Size {
+  start + text[start..].find_in_or_end(ends)
+}
