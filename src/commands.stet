@@ -6,6 +6,7 @@ import ./journal { Job, Journal }
 import ./legs
 import ./manuals { Manual }
 import ./obstacles
+import ./pages
 import ./planning
 import ./repeats
 import ./report
@@ -32,6 +33,14 @@ pub fn plan(paths: Trees) -> Text {
   _lock = top.lock(shared: true)
   job = next_journal(paths, top).unfinished else return already_followed
   job.report
+}
+
+pub fn links(paths: Trees) -> List<u8> {
+  claim never uses files except [files.read, io.Folder.lock]
+
+  top = io.Folder.open_to_read(paths.translation)
+  _lock = top.lock(shared: true)
+  next_journal(paths, top).patch else fail error.other("no record of this job's links")
 }
 
 pub fn apply(paths: Trees) -> Text {
@@ -103,7 +112,9 @@ fn next_journal(paths: Trees, top: io.Folder) -> Journal {
 
   claim if succeeds {
     new_job never called
-      or ((last new_job returned job and result.unfinished == job)
+      or ((last new_job returned (job, patch)
+          and result.unfinished == job
+          and result.patch == patch)
         and (any trees.read_original(path) returned manual {
           path == paths.after and result.after == manual.digest()
         }))
@@ -141,12 +152,7 @@ fn next_journal(paths: Trees, top: io.Folder) -> Journal {
     )
   }
 
-  job = new_job(change, top, paths.translation)
-  if not change.shares_contents { fail error.other("AFTER has none of BEFORE's contents") }
-  if not trees.may_mirror(top, paths.before, paths.after) {
-    fail error.other("TRANSLATION doesn't mirror BEFORE")
-  }
-
+  (job, patch) = new_job(change, top, paths)
   departures = repeats.departures(change, before, after)
   some(last) = saved else return Journal {
     before: before.digest(),
@@ -154,6 +160,7 @@ fn next_journal(paths: Trees, top: io.Folder) -> Journal {
     unfinished: job,
     departures,
     last_before: before.digest(),
+    patch,
   }
 
   // If nothing moves, the translation still mirrors this BEFORE, which may be used again. So may
@@ -166,6 +173,7 @@ fn next_journal(paths: Trees, top: io.Folder) -> Journal {
     unfinished: job,
     departures: repeats.still_away(last.departures, after) + departures,
     last_before: before.digest(),
+    patch,
   }
 }
 
@@ -186,18 +194,25 @@ fn check_followed(last: Journal, before: Manual, after: Manual, top: io.Folder) 
   )
 }
 
-fn new_job(change: Reorganization, top: io.Folder, top_path: Path) -> Job {
+// Returns the job and its patch. No page is read for a job that's refused.
+fn new_job(change: Reorganization, top: io.Folder, paths: Trees) -> (Job, List<u8>) {
   claim if succeeds {
     any trees.read_translation(_) returned found {
-      result.legs == legs.route(planning.plan(change, found.entries), found.folders, found.review)
+      result.0.legs == legs.route(planning.plan(change, found.entries), found.folders, found.review)
     }
   }
 
-  trees.Translation { entries, folders, review } = trees.read_translation(top)
+  trees.Translation { entries, kinds, folders, review } = trees.read_translation(top)
   placements = planning.plan(change, entries)
   route = legs.route(placements, folders, review)
-  obstacles.check(top, top_path, folders, route)
-  Job { report: report.describe(change, placements, review), legs: route, review }
+  obstacles.check(top, paths.translation, folders, route)
+  if not change.shares_contents { fail error.other("AFTER has none of BEFORE's contents") }
+  if not trees.may_mirror(top, paths.before, paths.after) {
+    fail error.other("TRANSLATION doesn't mirror BEFORE")
+  }
+
+  mending = pages.mend_links(top, paths.translation, kinds, change, placements)
+  (Job { report: report.describe(change, placements, review), legs: route, review }, mending.patch)
 }
 
 // Otherwise, moving the translation's files could move the original's.

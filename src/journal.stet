@@ -17,13 +17,15 @@ pub data Job { report: Text, review: Text, legs: List<Leg> }
 // `after` is the version of the original that was last followed, and `before` is the BEFORE of the
 // last job that moved or dropped anything, until a dropped page is restored. `departures` covers
 // all jobs so far.
-// `last_before` is the BEFORE of the very last job, which older journals don't have.
+// `last_before` is the BEFORE of the very last job, and `patch` mends that job's links. Older
+// journals have neither.
 pub data Journal {
   before: Digest?,
   after: Digest,
   unfinished: Job?,
   departures: List<Departure> = [],
   last_before: Digest? = none,
+  patch: List<u8>? = none,
 }
 
 pub Journal is Bytes { is_saved = true }

@@ -1,4 +1,4 @@
-// follow plan|apply BEFORE AFTER TRANSLATION
+// follow plan|apply|links BEFORE AFTER TRANSLATION
 import cli
 import file_details
 import io
@@ -61,13 +61,17 @@ claim before trees.may_mirror(_, _, _) {
 type Command =
   | plan(before: cli.File, after: cli.File, translation: cli.File)   // show what would move
   | apply(before: cli.File, after: cli.File, translation: cli.File)  // move the translation's files
+  | links(before: cli.File, after: cli.File, translation: cli.File)  // print a patch for its links
 
 Command is cli.Cli
 
-fn run(command: Command) -> Text {
+fn run(command: Command) -> List<u8> {
   match command {
-    :plan(before, after, translation) => commands.plan(operands(before, after, translation))
-    :apply(before, after, translation) => commands.apply(operands(before, after, translation))
+    :plan(before, after, translation) =>
+      commands.plan(operands(before, after, translation)).into_bytes()
+    :apply(before, after, translation) =>
+      commands.apply(operands(before, after, translation)).into_bytes()
+    :links(before, after, translation) => commands.links(operands(before, after, translation))
   }
 }
 

@@ -326,10 +326,10 @@ fn with_skipped_version(scene: fn()) {
   })
 }
 
-// Both commands have to fail with this message, and change nothing.
+// Every command has to fail with this message, and change nothing.
 fn expect_refusal(operands: Str, message: Str) {
   (files, entries, had_journal) = (all_files(), survey(), has_folder("eu/.follow"))
-  for command in ["plan", "apply"] {
+  for command in ["plan", "apply", "links"] {
     result = run_command("{command} {operands} eu")
     expect result.exit_code == 1 and result.stdout == "" and result.stderr.contains(message)
     expect all_files() == files and survey() == entries and has_folder("eu/.follow") == had_journal
@@ -376,6 +376,7 @@ test "a journal without its last BEFORE still knows the last command" with scena
     write_file("eu/.follow/journal", codec.from_hex(saved) else panic("it's hex"))
     expect run_command("apply v2 v3 eu").stdout.contains("already followed")
     expect_refusal("v0 v3", "b was left behind")
+    expect run_command("links v2 v3 eu") == no_record
   })
 }
 
@@ -560,7 +561,7 @@ test "a move between disks is refused before anything moves" with scenarios {
   with_swap(() => {
     main_host().edit_disk(disk => disk.mount("eu/d"))
     files = all_files()
-    result = run_command("{each("plan", "apply")} old new eu")
+    result = run_command("{each("plan", "apply", "links")} old new eu")
     expect result.exit_code == 1 and result.stderr.contains("\"eu/d\"")
     expect all_files() == files
   })
@@ -963,3 +964,162 @@ test "whatever the story and whatever fails, the job is finished" (plot: Plot) w
   story = stories.tell(plot)
   with_story(story, () => check_recovery(story))
 }
+
+fn write_translation(files: [(Str, Str)]) {
+  for (path, text) in files { write_file("eu/{path}", text) }
+}
+
+fn with_linked_manual(scene: fn()) {
+  before = "index.md=I guide/start.md=A guide/tour.md=B guide/faq.md=C guide/fax.md=D"
+  with_trees(before, "index.md=I use/start.md=A use/tour.md=B help/faq.md=C", "", () => {
+    write_translation([
+      ("index.md", "# Eskuliburua\n[Hasi](guide/start.md) eta [galderak](guide/faq.md#sarea).\n"),
+      (
+        "guide/start.md",
+        "# Hasi\nIkusi [bisita](./tour.md) eta [faxa](fax.md#bidali).\nItzuli [hasierara](../index.md).\n",
+      ),
+      ("guide/tour.md", "# Bisita\n![Leihoa](irudiak/leihoa.png)\n"),
+      (
+        "guide/faq.md",
+        "# Galderak\n![Leihoa](irudiak/leihoa.png \"Leihoa\")\n\n[hasi]: start.md\n",
+      ),
+      ("guide/fax.md", "# Faxa\nIkusi [galderak](faq.md).\n"),
+      ("guide/glosategia.md", "# Glosategia\nSarea: ikusi [galderak](faq.md).\n"),
+      ("guide/irudiak/leihoa.png", "irudia\n"),
+    ])
+    scene()
+  })
+}
+
+const linked_patch = """
+  --- a/help/faq.md
+  +++ b/help/faq.md
+  @@ -2 +2 @@
+  -![Leihoa](irudiak/leihoa.png "Leihoa")
+  +![Leihoa](../use/irudiak/leihoa.png "Leihoa")
+  @@ -4 +4 @@
+  -[hasi]: start.md
+  +[hasi]: ../use/start.md
+  --- a/index.md
+  +++ b/index.md
+  @@ -2 +2 @@
+  -[Hasi](guide/start.md) eta [galderak](guide/faq.md#sarea).
+  +[Hasi](use/start.md) eta [galderak](help/faq.md#sarea).
+  --- a/use/glosategia.md
+  +++ b/use/glosategia.md
+  @@ -2 +2 @@
+  -Sarea: ikusi [galderak](faq.md).
+  +Sarea: ikusi [galderak](../help/faq.md).
+
+  """
+
+test "the patch is the same before and after the job, and no page is changed" with scenarios {
+  with_linked_manual(() => {
+    (files, contents) = (all_files(), translated_files().map(file => file.from))
+    expect run_command("links old new eu") == CommandResult { stdout: linked_patch }
+    expect all_files() == files and not has_folder("eu/.follow")
+
+    expect run_command("apply old new eu").exit_code == 0
+    expect translated_files().map(file => file.from) == contents
+
+    write_file("eu/index.md", "[Edited since](guide/tour.md)\n")
+    expect run_command("apply old new eu").stdout.contains("already followed")
+    edited = all_files()
+    expect run_command("links {each("old", "new")} new eu")
+      == CommandResult { stdout: linked_patch }
+    expect all_files() == edited
+  })
+}
+
+test "the next job's patch takes the last one's place" with scenarios {
+  with_linked_manual(() => {
+    write_original("newer", "index.md=I use/start.md=A use/tour.md=B help/faq.md=C news.md=N")
+    for operands in ["old new", "new newer"] {
+      expect run_command("apply {operands} eu").exit_code == 0
+    }
+
+    expect run_command("links new newer eu") == CommandResult {}
+    expect_refusal("old new", "moved on from BEFORE")
+  })
+}
+
+test "a job that only moves untranslated pages has a patch too" with scenarios {
+  with_trees("i.md=I a=A", "i.md=I b=A", "", () => {
+    write_file("eu/i.md", "[](a)\n")
+    expect run_command("apply old new eu").exit_code == 0
+    expect run_command("links old new eu").stdout.ends_with("-[](a)\n+[](b)\n")
+  })
+}
+
+test "renumbered chapters, untranslated pages and places outside are all mended" with scenarios {
+  before = "ch1/index.md=A ch2/index.md=B about.html=C top.md=T"
+  after = "ch1/index.md=P ch2/index.md=A ch3/index.md=B site/about.html=C top.md=T"
+  with_trees(before, after, "", () => {
+    for path in ["old/key map.md", "new/ref/keys (all).md"] { write_file(path, shortcuts) }
+    first_chapter = """
+      [Hurrengoa](../ch2/index.md)
+      `[kodea](../ch2/index.md)`
+
+      ```
+      [kodea](../ch2/index.md)
+      ```
+      [Teklak](../key%20map.md?v=2#ktrl)
+      [Webgunea](https://example.org/ch2/index.md) [erroa](/ch2/index.md) [goian](#goian)
+      [karpeta](../ch2/) [hautsia](../ez.md)
+
+      """
+    write_translation([
+      ("ch1/index.md", first_chapter),
+      ("ch2/index.md", "[Aurrekoa](../ch1/index.md)"),
+      (
+        "about.html",
+        "<a href=\"ch1/index.md\">Hasi</a> <img src='../logo.png'>\r\n<p>[Hasi](ch1/index.md)</p>\r\n",
+      ),
+      ("ch1/oharrak.txt", "[Hurrengoa](../ch2/index.md)\n"),
+    ])
+
+    expect run_command("links old new eu").stdout == """
+      --- a/ch2/index.md
+      +++ b/ch2/index.md
+      @@ -1 +1 @@
+      -[Hurrengoa](../ch2/index.md)
+      +[Hurrengoa](../ch3/index.md)
+      @@ -7 +7 @@
+      -[Teklak](../key%20map.md?v=2#ktrl)
+      +[Teklak](../ref/keys%20%28all%29.md?v=2#ktrl)
+      --- a/ch3/index.md
+      +++ b/ch3/index.md
+      @@ -1 +1 @@
+      -[Aurrekoa](../ch1/index.md)
+      \\ No newline at end of file
+      +[Aurrekoa](../ch2/index.md)
+      \\ No newline at end of file
+      --- a/site/about.html
+      +++ b/site/about.html
+      @@ -1 +1 @@
+      -<a href="ch1/index.md">Hasi</a> <img src='../logo.png'>\r
+      +<a href="../ch2/index.md">Hasi</a> <img src='../../logo.png'>\r
+
+      """
+  })
+}
+
+test "a page that can't be read still moves, with a warning" with scenarios {
+  with_trees("a.md=A b.md=B c.md=C", "x/a.md=A y/b.md=B y/c.md=C", "b.md", () => {
+    write_file("eu/a.md", "[](b.md)\n")
+    write_file("eu/c.md", [0xff, 0xfe, '[', 0])
+    file_details.chmod("eu/b.md", 0) catch e { panic("{e}") }
+    stderr = """
+      follow: the links in b.md weren't checked: "eu/b.md": access is denied
+      follow: the links in c.md weren't checked: it's in UTF-16
+
+      """
+    stdout = "--- a/x/a.md\n+++ b/x/a.md\n@@ -1 +1 @@\n-[](b.md)\n+[](../y/b.md)\n"
+    expect run_command("links old new eu") == CommandResult { stdout, stderr }
+    result = run_command("apply old new eu")
+    expect result.exit_code == 0 and result.stderr == stderr
+    expect read_file("eu/y/b.md") == "b.md"
+  })
+}
+
+const no_record = CommandResult { exit_code: 1, stderr: "follow: no record of this job's links\n" }

@@ -2,6 +2,7 @@
 import cores
 import file_details
 import io
+import system { FileKind }
 import ./fingerprints { Fingerprint, Fingerprinter }
 import ./legs { Access }
 import ./manuals { Manual }
@@ -39,7 +40,12 @@ fn fingerprint(top: io.Folder, entry: io.Entry) -> Fingerprint {
 
 // `entries` are the things that move as a whole: files, links, repositories and empty folders.
 // `review` is a folder that no earlier reorganization has left anything in.
-pub data Translation { entries: List<Text>, folders: Map<Text, Access>, review: Text }
+pub data Translation {
+  entries: List<Text>,
+  kinds: Map<Text, FileKind>,
+  folders: Map<Text, Access>,
+  review: Text,
+}
 
 // This opens none of the translation's files.
 pub fn read_translation(top: io.Folder) -> Translation {
@@ -58,6 +64,7 @@ pub fn read_translation(top: io.Folder) -> Translation {
   if top.exists(names.review_folder) { folders.push(names.review_folder) }
   Translation {
     entries,
+    kinds: Map.of(found, entry => (entry.name, entry.stat.kind)),
     folders: Map.of(folders, folder => (folder, access_to(top, folder))),
     review: unused_review_folder(top),
   }

@@ -1,0 +1,51 @@
+// Reads the translation's pages, before they move, for the links that the job will break.
+import cores
+import io
+import system { FileKind }
+import ./links { Layout, Mending }
+import ./names { Move }
+import ./planning { Placement }
+import ./tracing { Reorganization }
+
+// `kinds` has the kind of everything in the translation.
+pub fn mend_links(
+  top: io.Folder,
+  top_path: Path,
+  kinds: Map<Text, FileKind>,
+  change: Reorganization,
+  placements: [Placement],
+) -> Mending {
+  files = placements.filter(entry => kinds.get(entry.from) is some(kind) and kind is not :folder)
+  layout = Layout(io.real_path(top_path), files, change.fates)
+  pages = files
+    .filter(file => kinds[file.from] is :file and is_page_name(file.from))
+    .filter_map(file => Move { from: file.from, to: try file.destination() })
+    .sorted_by(page => system.raw_name_bytes(page.to))
+
+  var all = Mending {}
+  for at, reading in cores.map(pages, page => read_page(top, layout, page)) {
+    match reading {
+      :read(mending) => {
+        all.patch.extend(mending.patch)
+        all.count += mending.count
+        all.doubts.extend(mending.doubts)
+      }
+      :unreadable(reason) => {
+        warning = "the links in {pages[at].from} weren't checked: {reason}"
+        Log.line("follow: {system.unquoted_line(warning)}")
+      }
+    }
+  }
+
+  all
+}
+
+fn is_page_name(path: Str) -> Bool { path.ends_with(".md") or path.ends_with(".html") }
+
+type Reading = read(Mending) | unreadable(reason: Text)
+
+fn read_page(top: io.Folder, layout: Layout, page: Move) -> Reading {
+  contents = top.read(page.from) catch e { return :unreadable("{e}") }
+  if contents is [0xff, 0xfe, ..] | [0xfe, 0xff, ..] { return :unreadable("it's in UTF-16") }
+  :read(layout.mend(page, contents))
+}
