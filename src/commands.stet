@@ -212,7 +212,8 @@ fn new_job(change: Reorganization, top: io.Folder, paths: Trees) -> (Job, List<u
   }
 
   mending = pages.mend_links(top, paths.translation, kinds, change, placements)
-  (Job { report: report.describe(change, placements, review), legs: route, review }, mending.patch)
+  job = Job { report: report.describe(change, placements, review, mending), legs: route, review }
+  (job, mending.patch)
 }
 
 // Otherwise, moving the translation's files could move the original's.

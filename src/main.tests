@@ -1123,3 +1123,78 @@ test "a page that can't be read still moves, with a warning" with scenarios {
 }
 
 const no_record = CommandResult { exit_code: 1, stderr: "follow: no record of this job's links\n" }
+
+const linked_report = """
+  Folder moves:
+    guide/ -> use/
+
+  Exceptions:
+    guide/faq.md -> help/faq.md
+
+  Local extras carried along:
+    guide/glosategia.md -> use/glosategia.md
+    guide/irudiak/leihoa.png -> use/irudiak/leihoa.png
+
+  For review, in _review/1/:
+    guide/fax.md: dropped from the original
+
+  Links that need a person:
+    use/start.md:2: fax.md#bidali
+
+  5 following, 1 for review, 1 staying.
+  Links to mend: 5.
+
+  """
+
+test "the report lists the links that need a person, and counts the others" with scenarios {
+  with_linked_manual(() => {
+    for command in ["plan", "apply"] {
+      expect run_command("{command} old new eu") == CommandResult { stdout: linked_report }
+    }
+  })
+}
+
+test "a link to what is or would be held needs a person, unless its page is held" with scenarios {
+  before = "index.md=I g/a.md=A g/b.md=B g/c.md=CD"
+  with_trees(before, "index.md=I x/a.md=A y/b.md=B z/c1.md=C z/c2.md=D", "", () => {
+    write_translation([
+      ("index.md", "[Glosategia](g/glosategia.md)\n"),
+      ("g/a.md", "# A\n[C](c.md#bi) eta [glosategia](./glosategia.md)\n[Hasiera](../index.md)\n"),
+      ("g/glosategia.md", "[A](a.md) eta [C](c.md)\n"),
+    ])
+
+    expect run_command("links old new eu") == CommandResult {}
+    expect run_command("plan old new eu").stdout == """
+      Exceptions:
+        g/a.md -> x/a.md
+
+      For review, in _review/1/:
+        g/glosategia.md: its neighbors scattered
+
+      Links that need a person:
+        index.md:1: g/glosategia.md
+        x/a.md:2: c.md#bi
+        x/a.md:2: ./glosategia.md
+
+      1 following, 1 for review, 1 staying.
+
+      """
+  })
+}
+
+test "links are listed by their pages' bytes, and are safe to print" with scenarios {
+  with_trees("i=I gone=G", "i=I", "i", () => {
+    write_translation([
+      ("a/b.md", "[](../gone)\n\r\n\n<img src='../gone#\u{1b}'>"),
+      ("a.html", "<a href='gone'>"),
+    ])
+
+    expect run_command("plan old new eu").stdout.starts_with("""
+      Links that need a person:
+        a.html:1: gone
+        a/b.md:1: ../gone
+        a/b.md:4: ../gone#\u{fffd}
+
+      """)
+  })
+}

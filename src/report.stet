@@ -1,10 +1,16 @@
 // Explains a plan to a person. A page whose move a folder's rule already explains isn't listed,
 // unless it was matched by its name alone.
 import printf
+import ./links { Mending }
 import ./planning { Placement, Reason }
 import ./tracing { Reorganization }
 
-pub fn describe(change: Reorganization, placements: [Placement], review: Str) -> Text {
+pub fn describe(
+  change: Reorganization,
+  placements: [Placement],
+  review: Str,
+  mending: Mending,
+) -> Text {
   moves = change.folder_moves
   var exceptions = List<Text>(), extras = List<Text>(), held = List<Text>(), staying = 0
   for placement in placements {
@@ -31,13 +37,16 @@ pub fn describe(change: Reorganization, placements: [Placement], review: Str) ->
   })
 
   rules = moves.rules.map((from, to) => "{folder_name(from)} -> {folder_name(to)}")
+  doubts = mending.doubts.map(link => "{link.page}:{link.line}: {link.target}")
   moving = placements.size - staying - held.size
   section("Folder moves", rules)
     + section("Exceptions", exceptions)
     + section("Matched by name only", guesses)
     + section("Local extras carried along", extras)
     + section("For review, in {review}/", held)
+    + section("Links that need a person", doubts)
     + "{moving} following, {held.size} for review, {staying} staying.\n"
+    + if mending.count > 0 { "Links to mend: {mending.count}.\n" } else { "" }
 }
 
 fn explain(reason: Reason) -> Text {

@@ -4,7 +4,7 @@ import ./tracing
 
 fn report_of(story: Story) -> Text {
   change = tracing.learn(manual(story.before), manual(story.after))
-  describe(change, planning.plan(change, story.entries()), "_review/1")
+  describe(change, planning.plan(change, story.entries()), "_review/1", Mending {})
 }
 
 fn lines_under(heading: Str, report: Str) -> List<Text> {
@@ -131,7 +131,8 @@ test "a page that follows with none of its text is always listed" (older: Files,
   (before, after) = (tree_of(older), tree_of(newer))
   change = tracing.learn(manual(listing(before)), manual(listing(after)))
   placements = planning.plan(change, before.keys())
-  listed = moves_under("Matched by name only", describe(change, placements, "_review/1"))
+  listed =
+    moves_under("Matched by name only", describe(change, placements, "_review/1", Mending {}))
   for placement in placements {
     from = placement.from
     some(to) = placement.destination() else {
