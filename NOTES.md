@@ -50,7 +50,7 @@ Links
 - A target that climbs out of the translation and comes back in, by the folder's real name, names a file of the translation. A place outside needn't exist, and may be a folder, which keeps its last slash.
 - A link into `_review` or `.follow` counts as leading nowhere, even if an earlier job left a file there.
 - Lines are numbered as `patch` does, by their line feeds.
-- A page in UTF-16 counts as one that can't be read. The warning is given when a job is planned, and isn't repeated with its saved patch.
+- A page in UTF-16 counts as one that can't be read. A page that couldn't be read when the job began stays out of its patch, and `links` repeats the warning.
 - In the patch, a name with a space, a quote, a backslash, a control character or bytes that aren't UTF-8 is quoted as in C.
 - Any later job replaces the saved patch, even one that moves nothing.
 

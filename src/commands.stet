@@ -2,7 +2,7 @@
 import error
 import io
 import system
-import ./journal { Job, Journal }
+import ./journal { Job, Journal, Patch }
 import ./legs
 import ./manuals { Manual }
 import ./obstacles
@@ -31,7 +31,9 @@ pub fn plan(paths: Trees) -> Text {
 
   top = io.Folder.open_to_read(paths.translation)
   _lock = top.lock(shared: true)
-  job = next_journal(paths, top).unfinished else return already_followed
+  next = next_journal(paths, top)
+  job = next.unfinished else return already_followed
+  warn_of_unread_pages(next)
   job.report
 }
 
@@ -40,7 +42,10 @@ pub fn links(paths: Trees) -> List<u8> {
 
   top = io.Folder.open_to_read(paths.translation)
   _lock = top.lock(shared: true)
-  next_journal(paths, top).patch else fail error.other("no record of this job's links")
+  next = next_journal(paths, top)
+  patch = next.patch else fail error.other("no record of this job's links")
+  warn_of_unread_pages(next)
+  patch.text
 }
 
 pub fn apply(paths: Trees) -> Text {
@@ -52,6 +57,7 @@ pub fn apply(paths: Trees) -> Text {
   top = io.Folder.open_to_edit(paths.translation)
   _lock = top.lock()
   next = next_journal(paths, top)
+  if next.unfinished is not none { warn_of_unread_pages(next) }
 
   // Until something has moved, there's nothing that a later run needs to know.
   if next.unfinished is some(job)
@@ -67,6 +73,11 @@ pub fn apply(paths: Trees) -> Text {
   }
 
   next.unfinished?.report else already_followed
+}
+
+fn warn_of_unread_pages(next: Journal) {
+  patch = next.patch else return
+  for warning in patch.warnings { Log.line("follow: {system.unquoted_line(warning)}") }
 }
 
 // A half-moved tree mirrors neither original, so an interrupted job is never planned afresh.
@@ -195,7 +206,7 @@ fn check_followed(last: Journal, before: Manual, after: Manual, top: io.Folder) 
 }
 
 // Returns the job and its patch. No page is read for a job that's refused.
-fn new_job(change: Reorganization, top: io.Folder, paths: Trees) -> (Job, List<u8>) {
+fn new_job(change: Reorganization, top: io.Folder, paths: Trees) -> (Job, Patch) {
   claim if succeeds {
     any trees.read_translation(_) returned found {
       result.0.legs == legs.route(planning.plan(change, found.entries), found.folders, found.review)
@@ -211,9 +222,9 @@ fn new_job(change: Reorganization, top: io.Folder, paths: Trees) -> (Job, List<u
     fail error.other("TRANSLATION doesn't mirror BEFORE")
   }
 
-  mending = pages.mend_links(top, paths.translation, kinds, change, placements)
+  (mending, warnings) = pages.mend_links(top, paths.translation, kinds, change, placements)
   job = Job { report: report.describe(change, placements, review, mending), legs: route, review }
-  (job, mending.patch)
+  (job, Patch { text: mending.patch, warnings })
 }
 
 // Otherwise, moving the translation's files could move the original's.

@@ -14,6 +14,9 @@ pub const path = ".follow/journal"
 // `legs` are those that aren't known to be finished.
 pub data Job { report: Text, review: Text, legs: List<Leg> }
 
+// `warnings` name the pages that couldn't be read, and so aren't in the patch.
+pub data Patch { text: List<u8>, warnings: List<Text> }
+
 // `after` is the version of the original that was last followed, and `before` is the BEFORE of the
 // last job that moved or dropped anything, until a dropped page is restored. `departures` covers
 // all jobs so far.
@@ -25,7 +28,7 @@ pub data Journal {
   unfinished: Job?,
   departures: List<Departure> = [],
   last_before: Digest? = none,
-  patch: List<u8>? = none,
+  patch: Patch? = none,
 }
 
 pub Journal is Bytes { is_saved = true }

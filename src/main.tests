@@ -1119,6 +1119,8 @@ test "a page that can't be read still moves, with a warning" with scenarios {
     result = run_command("apply old new eu")
     expect result.exit_code == 0 and result.stderr == stderr
     expect read_file("eu/y/b.md") == "b.md"
+    expect run_command("links old new eu") == CommandResult { stdout, stderr }
+    expect run_command("apply old new eu").stderr == ""
   })
 }
 
@@ -1196,5 +1198,75 @@ test "links are listed by their pages' bytes, and are safe to print" with scenar
         a/b.md:4: ../gone#\u{fffd}
 
       """)
+  })
+}
+
+// Each page links to itself, by a name that the other is about to take.
+fn with_linked_swap(scene: fn()) {
+  with_trees("a.md=A b.md=B", "a.md=B b.md=A", "", () => {
+    write_translation([("a.md", "[A](a.md)\n"), ("b.md", "[B](b.md)\n")])
+    scene()
+  })
+}
+
+fn swap_patch(warnings: Str) -> Text {
+  var patch = ""
+  for (label, from, to) in [("B", "b.md", "a.md"), ("A", "a.md", "b.md")] {
+    if warnings.contains("the links in {from} weren't checked") { continue }
+    patch.add("--- a/{to}\n+++ b/{to}\n@@ -1 +1 @@\n-[{label}]({from})\n+[{label}]({to})\n")
+  }
+
+  patch
+}
+
+test "whatever fails, the patch is the same during and after the job" with scenarios {
+  set_time_limit(120s)
+  with_linked_swap(() => {
+    expect run_command("links old new eu") == CommandResult { stdout: swap_patch(warnings: "") }
+    _ = simulate(() => run_command("apply old new eu"))
+
+    // If the fault kept a page from being read, the patch leaves it out, and says so.
+    during = run_command("links old new eu")
+    expect during.stdout == swap_patch(warnings: during.stderr)
+    expect run_command("apply old new eu").exit_code == 0
+    power_loss()
+    after = run_command("links old new eu")
+    expect after.stdout == during.stdout and after.stdout == swap_patch(warnings: after.stderr)
+  })
+}
+
+test "the patch is the same if it's asked for while the job is running" with scenarios {
+  set_time_limit(120s)
+  (first, second) = each(("apply", "links"), ("links", "apply"))
+  with_linked_swap(() => check_concurrent("{first} old new eu", "{second} old new eu"))
+}
+
+test "a job that the older program began is finished, but has no patch" with scenarios {
+  with_trees("", "", "a.md", () => {
+    for path in ["old/a.md", "new/b.md"] { write_file(path, "one\n") }
+
+    // This was saved just before a.md was moved.
+    saved = "85bd07a7667bc7abc904efa104a7667bc7b1c942f4e058202c8b08da5ce60398e1f19af0e5dccc744df2"
+      + "74b826abe585eaba68c52543480644612e6d646144622e6d64582025e8ab06c2dad1a7302727905857ec"
+      + "62795d5a60a9c02e2c8964997f9081bebc58208adc50a232821cd0473c769690b2419e0cd0cbb17ef98a"
+      + "479bede56d28c118ce58208adc50a232821cd0473c769690b2419e0cd0cbb17ef98a479bede56d28c118"
+      + "ce83502d412fb6505842457863657074696f6e733a0a2020612e6d64202d3e20622e6d640a0a3120666f"
+      + "6c6c6f77696e672c203020666f72207265766965772c20302073746179696e672e0aa203f721383a25a4"
+      + "a102610ab815555f7265766965772f312f6d6f76696e672f612e6d6444612e6d64a302b1c9cddb475f72"
+      + "6576696577837c0c8a3e354119ed010000495f7265766965772f31837c0c8a3e354119ed010000505f72"
+      + "65766965772f312f6d6f76696e67837c0c8a3e354119ed01000060a102610ab81544622e6d64555f7265"
+      + "766965772f312f6d6f76696e672f612e6d646063505f7265766965772f312f6d6f76696e67495f726576"
+      + "6965772f31475f726576696577495f7265766965772f31"
+    write_file("eu/.follow/journal", codec.from_hex(saved) else panic("it's hex"))
+    during = run_command("links old new eu")
+    expect during.exit_code == 1 and during.stdout == ""
+    expect during.stderr.ends_with(no_record.stderr)
+
+    expect run_command("apply old new eu").exit_code == 0
+    expect whereabouts() == ["a.md>b.md"]
+    expect run_command("links old new eu") == no_record
+
+    expect run_command("apply new old eu").exit_code == 0
+    expect run_command("links new old eu") == CommandResult {}
   })
 }

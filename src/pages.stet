@@ -7,14 +7,15 @@ import ./names { Move }
 import ./planning { Placement }
 import ./tracing { Reorganization }
 
-// `kinds` has the kind of everything in the translation.
+// Returns what to mend, and a warning for each page that can't be read. `kinds` has the kind of
+// everything in the translation.
 pub fn mend_links(
   top: io.Folder,
   top_path: Path,
   kinds: Map<Text, FileKind>,
   change: Reorganization,
   placements: [Placement],
-) -> Mending {
+) -> (Mending, List<Text>) {
   files = placements.filter(entry => kinds.get(entry.from) is some(kind) and kind is not :folder)
   layout = Layout(io.real_path(top_path), files, change.fates)
   pages = files
@@ -22,7 +23,7 @@ pub fn mend_links(
     .filter_map(file => Move { from: file.from, to: try file.destination() })
     .sorted_by(page => system.raw_name_bytes(page.to))
 
-  var all = Mending {}
+  var all = Mending {}, warnings = List<Text>()
   for at, reading in cores.map(pages, page => read_page(top, layout, page)) {
     match reading {
       :read(mending) => {
@@ -30,14 +31,12 @@ pub fn mend_links(
         all.count += mending.count
         all.doubts.extend(mending.doubts)
       }
-      :unreadable(reason) => {
-        warning = "the links in {pages[at].from} weren't checked: {reason}"
-        Log.line("follow: {system.unquoted_line(warning)}")
-      }
+      :unreadable(reason) =>
+        warnings.push("the links in {pages[at].from} weren't checked: {reason}")
     }
   }
 
-  all
+  (all, warnings)
 }
 
 fn is_page_name(path: Str) -> Bool { path.ends_with(".md") or path.ends_with(".html") }
