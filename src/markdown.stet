@@ -17,10 +17,10 @@ pub fn targets(page: [u8]) -> List<Span> {
 
 // The paragraph runs from `start` to the end of the text.
 fn read_paragraph(text: [u8], start: Size, edit found: List<Span>) {
-  var at = start, brackets = List<Size>()
+  var at = start, brackets = List<Size>(), unmatched = Set<Size>()
   while at < text.size {
     match text[at] {
-      '`' => at = code_span_end(text, at)
+      '`' => at = code_span_end(text, at, edit unmatched)
       '<' => at = tags.read_tag(text, at, edit found)
       '[' => {
         brackets.push(at)
@@ -50,9 +50,12 @@ fn step(text: [u8], at: Size) -> Size {
   at + if is_escape { 2 } else { 1 }
 }
 
-// Backticks that aren't matched by just as many are plain text.
-fn code_span_end(text: [u8], start: Size) -> Size {
+// Backticks that aren't matched by just as many are plain text. `unmatched` has the counts that
+// the rest of the paragraph has been searched for in vain.
+fn code_span_end(text: [u8], start: Size, edit unmatched: Set<Size>) -> Size {
   marks = run_size(text[start..], '`')
+  if unmatched.has(marks) { return start + marks }
+
   var at = start + marks
   while text[at..].find('`') is some(distance) {
     closing = run_size(text[at + distance..], '`')
@@ -60,6 +63,7 @@ fn code_span_end(text: [u8], start: Size) -> Size {
     if closing == marks { return at }
   }
 
+  unmatched.add(marks)
   start + marks
 }
 

@@ -47,6 +47,10 @@ test "a stray backtick hides nothing" {
   expect found_in("a `{each("\n\n", "\n- ", "\n# ", "\n> ")}[b](b) `") == "b"
 }
 
+test "a paragraph of unclosed marks takes no longer than any other" {
+  expect found_in(each("\\``a", "[a](", "<a b='<c ' ").repeat(50_000) + " [b](b)") == "b"
+}
+
 table Token | text: Str {
   bracket   | "["
   inline    | "]("
