@@ -39,6 +39,9 @@ pub fn plan(paths: Trees) -> Text {
 
 pub fn links(paths: Trees) -> List<u8> {
   claim never uses files except [files.read, io.Folder.lock]
+  claim if succeeds {
+    last next_journal returned next and next.patch is some(patch) and result == patch.text
+  }
 
   top = io.Folder.open_to_read(paths.translation)
   _lock = top.lock(shared: true)
@@ -110,6 +113,11 @@ fn next_journal(paths: Trees, top: io.Folder) -> Journal {
       } else {
         true
       }
+  }
+
+  // Until the next job, the patch is the saved one, whatever has become of the pages.
+  claim if succeeds and new_job never called {
+    last journal.load returned saved and saved is some(earlier) and result.patch == earlier.patch
   }
 
   // A new job is learned from BEFORE and AFTER, in that order, and is recorded with that AFTER.

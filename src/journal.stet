@@ -60,6 +60,9 @@ pub fn Journal.finish(self, top: io.Folder) -> List<Text> {
       and legs_of(recorded) == legs_of(@unfinished)[mover.travel.calls.size..]
   }
 
+  // Every record has the job's patch.
+  claim before bytes.encode<Journal>(record) { record.patch == @patch }
+
   claim if succeeds {
     last Journal.save(_, _, recorded) returned _ and recorded is none
   }

@@ -21,6 +21,20 @@ pub fn Layout.new(top: Str, files: [Placement], take fates: Map<Text, Fate>) -> 
 type Goal = place(Place) | review | unknown
 
 fn Layout.goal(self, folder: [Text], target: Target) -> Goal {
+  spec before = places.follow(@top, folder, target.steps)
+  spec named = before.names.join("/")
+  claim if before.is_outside() {
+    result == :place(before)
+  } else if not target.may_be_file() {
+    result is :unknown
+  } else if @files.get(named) is some(file) {
+    is_sent_to(result, file.destination())
+  } else if @fates.get(named) is some(fate) {
+    is_sent_to(result, if fate is :traced(to) { to } else { none })
+  } else {
+    result is :unknown
+  }
+
   place = places.follow(@top, folder, target.steps)
   if place.is_outside() { return :place(place) }
 
@@ -39,9 +53,29 @@ fn Layout.goal(self, folder: [Text], target: Target) -> Goal {
   }
 }
 
+// `to` is none for a file that's held.
+spec fn is_sent_to(goal: Goal, to: Text?) -> Bool {
+  path = to else return goal is :review
+  goal is :place(place) and place.climbs == 0 and place.names == places.split(path)
+}
+
 type Verdict = leave | ask | reroute(steps: List<Text>)
 
 fn Layout.judge(self, old_folder: [Text], new_folder: [Text], target: Target) -> Verdict {
+  claim (result is :ask) == (@goal(old_folder, target) is :review)
+
+  // A link is changed exactly if it would lead to the wrong place.
+  claim (result is :reroute(_))
+    == (@goal(old_folder, target) is :place(goal)
+      and not places.leads(@top, new_folder, target.steps, goal))
+
+  // It's never changed to lead to another.
+  claim if result is :reroute(steps)
+      and @goal(old_folder, target) is :place(goal)
+      and places.is_plain(@top, goal) {
+    places.leads(@top, new_folder, steps, goal)
+  }
+
   match @goal(old_folder, target) {
     :unknown => :leave
     :review => :ask

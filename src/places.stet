@@ -1,6 +1,8 @@
 // Where a relative path leads, going by its names alone, as a browser does. Paths are lists of
 // names here. `top` is the translation's own absolute path, by which a link may come back into it.
 
+part proofs/places
+
 // `climbs` folders up from the translation's top, and then down through `names`.
 pub data Place { climbs: Size = 0, names: List<Text> }
 
@@ -14,8 +16,14 @@ pub fn is_name(step: Str) -> Bool { step is not "" | "." | ".." }
 
 // Returns where the steps lead from a folder of the translation.
 pub fn follow(top: [Text], folder: [Text], steps: [Text]) -> Place {
+  claim leads(top, folder, steps, result)
+  claim if are_names(folder) { is_plain(top, result) }
+
   var place = Place { names: folder }
-  for step in steps {
+  for at, step in steps {
+    invariant leads(top, folder, steps[..at], place)
+    invariant if are_names(folder) { is_plain(top, place) }
+
     if step == ".." {
       if place.names.pop() is none { place.climbs += 1 }
     } else if is_name(step) {
@@ -32,11 +40,23 @@ pub fn follow(top: [Text], folder: [Text], steps: [Text]) -> Place {
 
 // Returns the fewest steps from a folder of the translation to a file in it, or a place outside.
 pub fn route(folder: [Text], place: Place) -> List<Text> {
+  claim every top: List<Text> {
+    if is_plain(top, place) { leads(top, folder, result, place) }
+  }
+
   shared = if place.is_outside() {
     0
   } else {
     folder.common_prefix(place.names[..place.names.size - 1]).size
   }
 
-  List.filled<Text>(folder.size - shared + place.climbs, "..") + place.names[shared..]
+  ups = folder.size - shared + place.climbs
+  steps = List.filled<Text>(ups, "..") + place.names[shared..]
+  prove every top: List<Text> {
+    if is_plain(top, place) { leads(top, folder, steps, place) }
+  } by {
+    if is_plain(top, place) { up_and_down(top, folder, steps, ups, place.names[shared..]) }
+  }
+
+  steps
 }
