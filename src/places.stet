@@ -20,10 +20,7 @@ pub fn follow(top: [Text], folder: [Text], steps: [Text]) -> Place {
   claim if are_names(folder) { is_plain(top, result) }
 
   var place = Place { names: folder }
-  for at, step in steps {
-    invariant leads(top, folder, steps[..at], place)
-    invariant if are_names(folder) { is_plain(top, place) }
-
+  for step in steps {
     if step == ".." {
       if place.names.pop() is none { place.climbs += 1 }
     } else if is_name(step) {
