@@ -1,12 +1,13 @@
 # Notes
 
 ## Open questions
-- **If a file's ending changes as it moves, which name makes it a page?** Taken to be the old one, since its contents aren't converted. So `a.md` is read as Markdown even if it becomes `a.rst`, and `a.txt` isn't read even if it becomes `a.md`.
+- **What if the TO of a `--put` is taken?** Taken to be as for any carried extra, so it's held for review and the rest of the job goes on. That's so if TO clashes with a page, with any path of the new original, with another extra's place, or with `_review` or `.follow`. A `--put` doesn't outrank an extra that's carried to the same place: both are held.
+- **What if a `--put` comes after the job is finished?** Taken to change nothing, since the same AFTER moves nothing. The command succeeds without looking for FROM, as rules 6 and 11 need, and warns of each `--put` that the job wasn't given.
 
 ## Rules that must always hold
 1. None of my translated files is changed, overwritten or lost, even if the program is killed or the power fails.
 2. A page that was traced goes where its original went, whatever happened to the rest of its folder.
-3. A file that only we have goes where most of its neighbors went. If they scattered with no clear majority, it's held for a person to place.
+3. A file that only we have goes where most of its neighbors went, unless I've placed it with `--put`. If they scattered with no clear majority, it's held for a person to place.
 4. A page that was split or dropped is gathered for review.
 5. Looking at the plan changes nothing, and the original is never changed.
 6. Running my last command again finishes an interrupted job, and otherwise succeeds and moves nothing.
@@ -16,6 +17,8 @@
 10. The program itself changes no page, and `links` changes nothing at all.
 11. A job's patch is the same before, during and after the job.
 12. Links never change where a file goes.
+13. An extra that I've placed is never carried anywhere but the path that I gave.
+14. Without `--put`, every answer is as it was before there was such an option.
 
 ## Other rules
 Tracing
@@ -36,6 +39,12 @@ Extras
 - A file that's already at a path that only the new original has stays, and so do the extras in a new folder around it.
 - An extra gives way to a page, and isn't carried onto a path of the new original. Of extras that want the same place, only one that's already there gets it.
 
+`--put`
+- It also moves an extra that would have stayed, such as a hidden one at the top. The extras that stay because of that one still do.
+- FROM may be a symbolic link or a pipe, but not an empty folder, a repository or anything in one, or a file in `_review`.
+- `./` and doubled slashes are ignored in FROM and TO. A TO that begins with `/`, has a `..`, or ends in `/` or `/.` is a wrong command line.
+- It holds for one job. In the next, the file is an extra like any other.
+
 The report
 - Each folder goes where most of it went, even if a list of moves that's a line or two shorter exists.
 - Each translated file whose original counts as rewritten is listed under "Matched by name only:", just after the exceptions, as `old -> new` or `path stays`. It may be an exception too, and is counted like any other page. An original that was empty and still is isn't listed.
@@ -43,6 +52,7 @@ The report
 - A page with no single match names two of its candidates. Identical pages that were split or merged name at most ten files each.
 
 Links
+- A file's old name makes it a page, since its contents aren't converted. So `a.md` is read as Markdown even if it becomes `a.rst`, and `a.txt` isn't read even if it becomes `a.md`.
 - `href` and `src` count in any case, but only as whole names inside a tag. Tags in comments and scripts count too.
 - Markdown is read much as CommonMark has it, but a fence may be indented by any amount, a definition may follow a line of text, and indented code isn't skipped. `[^1]:` begins a footnote, and not a definition.
 - A target is read as its page would show it, so `&amp;` and Markdown's `\_` stand for one character. A `%` that begins no escape stands for itself. The `<` and `>` around a target aren't part of it.
@@ -59,9 +69,9 @@ The disk
 - Symbolic links are moved and never followed. Pipes and empty folders are carried like files, and a folder that the moves leave empty is removed.
 - `.git`, `.hg` and `.svn` are ignored in the original, and are each one extra in the translation. `_review` and `.follow` are ignored at the top of every tree.
 - A new folder gets the owner, where the user may set it, and the mode of the folder that it stands for, with full access for its owner. ACLs and attributes of folders aren't copied. A folder that already exists keeps its own. `.follow` and `_review` stand for the top, but the journal and the reports get the user's usual mode.
-- Nothing moves if the translation and an original are inside one another, or if a folder that has to change is read-only or on another disk.
+- Nothing moves if the translation and an original are inside one another, if a folder that has to change is read-only or on another disk, or if a TO is too long for the disk.
 - A second run waits for the first.
-- While a job is unfinished, all commands use its saved plan and say so, whichever originals they're given. A file that someone has removed meanwhile is reported and skipped. One that's in the way stops the job until a person moves it.
+- While a job is unfinished, all commands use its saved plan and say so, whichever originals they're given. But one with a `--put` that the job wasn't given is refused. A file that someone has removed meanwhile is reported and skipped. One that's in the way stops the job until a person moves it.
 - After a job, the same AFTER moves nothing, and counts as already followed. But if BEFORE isn't that job's, and the translation has a file at a path where BEFORE has one and AFTER doesn't, all commands fail and name the first in byte order as left behind. An older journal may lack that job's BEFORE, so with one, a command that only drops pages passes for the last command.
 - If a reorganization was followed by hand and the authors then revert it, nothing moves until `.follow/` is removed.
 - A job counts even if it only moves or drops pages that aren't translated. Until one has moved or dropped something, in the original or the translation, no `.follow/` is made.
