@@ -8,9 +8,12 @@ part planning_rules, proofs/planning
 
 pub data Placement { from: Text, outcome: Outcome }
 
+// The path that a person gave for each of some extras, by the extra's present path.
+pub type Puts = Map<Text, Text>
+
 pub type Outcome =
   | traced(to: Text)   // It goes where its original went.
-  | carried(to: Text)  // It's an extra, and goes with its neighbors.
+  | carried(to: Text)  // It's an extra, and goes with its neighbors or where it was put.
   | kept               // It's an extra that belongs where it is.
   | held(Reason)
 
@@ -32,11 +35,12 @@ pub fn Placement.destination(self) -> Text? {
   }
 }
 
-pub fn plan(change: Reorganization, entries: [Text]) -> List<Placement> {
+pub fn plan(change: Reorganization, entries: [Text], puts: Puts = Map()) -> List<Placement> {
   claim result.size == entries.size
   claim every i in 0..entries.size { result[i].from == entries[i] }
   claim every placement in result { obeys_fate(change, placement) }
-  claim every placement in result { obeys_neighbors(change, entries, placement) }
+  claim every placement in result { obeys_put(change, puts, placement) }
+  claim every placement in result { obeys_neighbors(change, entries, puts, placement) }
   claim every i in 0..result.size { is_rightly_blocked(change, entries, result, i) }
   claim every placement in result { is_harmless(change, placement) }
   claim every one in result {
@@ -44,15 +48,16 @@ pub fn plan(change: Reorganization, entries: [Text]) -> List<Placement> {
   }
 
   // An extra that has given way to a page is no longer in the way of other extras.
-  settle_rivals(contenders(change, entries))
+  settle_rivals(contenders(change, entries, puts))
 }
 
 // Returns where each entry would go if only pages could be in its way.
-fn contenders(change: Reorganization, entries: [Text]) -> List<Placement> {
+fn contenders(change: Reorganization, entries: [Text], puts: Puts) -> List<Placement> {
   claim result.size == entries.size
   claim every i in 0..entries.size { result[i].from == entries[i] }
   claim every placement in result { obeys_fate(change, placement) }
-  claim every placement in result { obeys_neighbors(change, entries, placement) }
+  claim every placement in result { obeys_put(change, puts, placement) }
+  claim every placement in result { obeys_neighbors(change, entries, puts, placement) }
   claim every placement in result { respects_pages(change, entries, placement) }
 
   pages = Space(entries.filter_map(path => traced_path(change, path)))
@@ -63,7 +68,7 @@ fn contenders(change: Reorganization, entries: [Text]) -> List<Placement> {
   original = Space(change.new_files.keys())
   head_start = HeadStart(change, entries, pages)
   entries.map(path => {
-    placement = Placement { from: path, outcome: wish(change, entries, head_start, path) }
+    placement = Placement { from: path, outcome: wish(change, entries, puts, head_start, path) }
     placement.hold_if(to => yields_to_page(path, to, pages, original))
   })
 }
@@ -93,13 +98,21 @@ fn traced_path(change: Reorganization, path: Str) -> Text? {
 }
 
 // Returns where an entry would go if no other were in its way.
-fn wish(change: Reorganization, entries: [Text], head_start: HeadStart, path: Str) -> Outcome {
+fn wish(
+  change: Reorganization,
+  entries: [Text],
+  puts: Puts,
+  head_start: HeadStart,
+  path: Str,
+) -> Outcome {
   proved require head_start.is_for(change, entries)
   claim result is not :held(:blocked(_))
   claim obeys_fate(change, Placement { from: path, outcome: result })
-  claim obeys_neighbors(change, entries, Placement { from: path, outcome: result })
+  claim obeys_put(change, puts, Placement { from: path, outcome: result })
+  claim obeys_neighbors(change, entries, puts, Placement { from: path, outcome: result })
 
   if change.fates.get(path) is some(fate) { return follow(fate) }
+  if puts.get(path) is some(to) { return :carried(to) }
 
   home = home_folder(change, path)
   is_project_setting = home.is_empty() and path.starts_with(".")

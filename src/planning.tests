@@ -3,9 +3,15 @@ import ./samples { manual }
 import ./stories { Plot }
 
 // Returns what happens to each entry: "old>new", "old" if it stays, or "old:reason" if it's held.
-fn planned(before: Str, after: Str, entries: Str) -> Text {
+// Each of `puts` is written as "old>new" too.
+fn planned(before: Str, after: Str, entries: Str, puts: Str = "") -> Text {
   change = tracing.learn(manual(before), manual(after))
-  placements = plan(change, entries.words().map(word => "{word}"))
+  given = Map.of(puts.words().list(), word => {
+    (from, some(to)) = word.cut('>') else panic("a put has a >")
+    ("{from}", "{to}")
+  })
+
+  placements = plan(change, entries.words().map(word => "{word}"), given)
   placements.map(placement => placement.from + suffix(placement)).join(" ")
 }
 
@@ -92,6 +98,37 @@ test "nothing is carried into the program's own folders" {
   expect planned("a/1=A", "1=A", "a/_review/g a/.follow") == "a/_review/g:blocked a/.follow:blocked"
 }
 
+test "an extra goes where it's put, whatever its neighbors did, and no other follows it" {
+  (entries, put) = ("a/g a/h", "a/g>z/k")
+  expect planned("a/1=A", "x/1=A", entries, put) == "a/g>z/k a/h>x/h"
+  expect planned("a/1=A a/2=B", "x/1=A y/2=B", entries, put) == "a/g>z/k a/h:scattered"
+  expect planned("a/1=A 2=B", "2=B", entries, put) == "a/g>z/k a/h:orphaned"
+  expect planned("a/1=A", "x/1=A", entries, "a/g>a/g") == "a/g a/h>x/h"
+}
+
+test "an extra that would have stayed can be put elsewhere" {
+  expect planned("1=A", "x/1=A", ".a .b", ".a>x/.a") == ".a>x/.a .b"
+  expect planned("1=A 2=B", "x/1=A x/2=B", "x/1 x/g", "x/1>y") == "x/1>y x/g"
+}
+
+test "an extra can be put in a place that another entry leaves" {
+  expect planned("a/1=A", "x/1=A", "a/1 a/g a/h", "a/g>a/h a/h>a/g") == "a/1>x/1 a/g>a/h a/h>a/g"
+  to = each("a/1", "a", "a/g/g")
+  expect planned("a/1=A", "x/1=A", "a/1 a/g", "a/g>{to}") == "a/1>x/1 a/g>{to}"
+}
+
+test "an extra that's put in a taken place is held, and doesn't go with its neighbors" {
+  to = each("x/1", "x/2", "x", "x/1/g", ".a", ".a/g", "_review/g", ".follow/journal")
+  expect planned("a/1=A", "x/1=A x/2=B", ".a a/1 a/g", "a/g>{to}") == ".a a/1>x/1 a/g:blocked"
+}
+
+test "an extra that's put somewhere has the same right to it as one that's carried there" {
+  expect planned("a/1=A", "x/1=A", "a/g a/h", each("a/g>x/h", "a/g>z a/h>z"))
+    == "a/g:blocked a/h:blocked"
+  expect planned("a/1=A", "x/1=A", "a/g x/g", "x/g>x/g") == "a/g:blocked x/g"
+  expect planned("a=A", "x=A", "a x", "x>x") == "a>x x:blocked"
+}
+
 table Folder | prefix: Str {
   top        | ""
   a          | "a/"
@@ -142,6 +179,17 @@ test "pages and extras go where a plain reading of the spec puts them" (pages: P
 test "through splits, merges and clashes, each entry ends where the story says" (plot: Plot) {
   story = stories.tell(plot)
   placements = plan(tracing.learn(manual(story.before), manual(story.after)), story.entries())
+  expect placements.map(placement => (placement.from, legs.final_path(placement, "_review/1")))
+    == story.endings
+}
+
+test "with some extras put by hand, each entry ends where the story says" (
+  plot: Plot,
+  puts: stories.Puts,
+) {
+  story = stories.tell(plot, puts)
+  change = tracing.learn(manual(story.before), manual(story.after))
+  placements = plan(change, story.entries(), story.puts)
   expect placements.map(placement => (placement.from, legs.final_path(placement, "_review/1")))
     == story.endings
 }

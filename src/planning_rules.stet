@@ -14,11 +14,27 @@ spec fn obeys_fate(change: Reorganization, placement: Placement) -> Bool {
   }
 }
 
-// An extra is kept if it belongs where it is, and otherwise goes with its neighbors. It's held only
-// if they give it nowhere to go, or if it's blocked, which `is_rightly_blocked` limits.
-spec fn obeys_neighbors(change: Reorganization, entries: [Text], placement: Placement) -> Bool {
+// An extra that was put somewhere goes there and nowhere else. It's held only if that very path is
+// blocked, which `is_rightly_blocked` limits.
+spec fn obeys_put(change: Reorganization, puts: Puts, placement: Placement) -> Bool {
+  if change.fates.has(placement.from) { return true }
+  given = puts.get(placement.from) else return true
+  match placement.outcome {
+    :carried(to) | :held(:blocked(to)) => to == given
+    else => false
+  }
+}
+
+// Any other extra is kept if it belongs where it is, and otherwise goes with its neighbors. It's
+// held only if they give it nowhere to go, or if it's blocked.
+spec fn obeys_neighbors(
+  change: Reorganization,
+  entries: [Text],
+  puts: Puts,
+  placement: Placement,
+) -> Bool {
   path = placement.from
-  if change.fates.has(path) { return true }
+  if change.fates.has(path) or puts.has(path) { return true }
   if belongs_here(change, entries, path) {
     return placement.outcome is :kept or (placement.outcome is :held(:blocked(to)) and to == path)
   }

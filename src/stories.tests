@@ -37,6 +37,12 @@ type Additions = List<Folder> where it.size <= 3
 // `folder_moves` says where each Folder's pages go, if they go with it.
 pub data Plot { pages: Pages, folder_moves: [Folder; 6], additions: Additions, extras: Extras }
 
+// A person picks one of the extras that are files, and says where it goes, or else that it stays.
+data Put { pick: u8, to: Spot? }
+data Spot { folder: Folder, name: SpotName }
+type SpotName = glossary | index | a | added | fresh
+pub type Puts = List<Put> where it.size <= 4
+
 // The originals are written as for `samples.pages`. `endings` has each entry of the translation, in
 // order, with the path that it should end at.
 // `trails` has each old page that lives on, with the new files that have its text.
@@ -45,6 +51,7 @@ pub data Story {
   after: Text,
   endings: List<(Text, Text)>,
   trails: List<(Text, List<Text>)> = [],
+  puts: Map<Text, Text> = Map(),
 }
 
 pub fn Story.entries(self) -> List<Text> { @endings.map(((from, _)) => from) }
@@ -81,7 +88,7 @@ fn files_in(original: Str) -> Map<Text, Text> {
 data OldPage { path: Text, heirs: List<Text>, ending: Text, is_translated: Bool }
 data Original { old_pages: List<OldPage>, before: Map<Text, Text>, after: Map<Text, Text> }
 
-pub fn tell(plot: Plot) -> Story {
+pub fn tell(plot: Plot, drawn_puts: Puts = []) -> Story {
   original = reorganize(plot)
   pages = original.old_pages.filter(page => page.is_translated)
   var entries = pages.map(page => page.path), extras = List<Text>()
@@ -95,15 +102,28 @@ pub fn tell(plot: Plot) -> Story {
     extras.push(path)
   }
 
+  puts = choose_puts(drawn_puts, extras.filter(path => not path.ends_with("/")))
   page_endings = pages.map(page => (page.path, page.ending))
   Story {
     before: listing(original.before),
     after: listing(original.after),
-    endings: (page_endings + original.place(extras, pages.map(page => page.ending))).sorted(),
+    endings: (page_endings + original.place(extras, puts, pages.map(page => page.ending))).sorted(),
     trails: original.old_pages
       .filter(page => not page.heirs.is_empty())
       .map(page => (page.path, page.heirs)),
+    puts,
   }
+}
+
+fn choose_puts(drawn: Puts, files: [Text]) -> Map<Text, Text> {
+  var puts = Map<Text, Text>()
+  if files.is_empty() { return puts }
+  for put in drawn {
+    from = files[Int(put.pick) % files.size]
+    puts[from] = put.to.map(spot => "{spot.folder.prefix}{spot.name.name}") else copy from
+  }
+
+  puts
 }
 
 // A page whose new path is taken is dropped, and one whose old path is taken never existed.
@@ -151,10 +171,15 @@ fn reorganize(plot: Plot) -> Original {
 }
 
 // `taken` has the paths that the translated pages end at.
-fn Original.place(self, extras: [Text], taken: [Text]) -> List<(Text, Text)> {
+fn Original.place(
+  self,
+  extras: [Text],
+  puts: Map<Text, Text>,
+  taken: [Text],
+) -> List<(Text, Text)> {
   early = extras.filter(path => @after.has(path) and not taken.any(page => clash(path, page)))
   wishes = extras.filter_map(path => {
-    to = try @wish(path, early)
+    to = try (copy puts.get(path) else @wish(path, early))
     rivals = if to == path { copy taken } else { @after.keys() }
     if rivals.any(page => clash(to, page)) { none } else { (path, to) }
   })
