@@ -7,7 +7,7 @@ import ./legs
 import ./manuals { Manual }
 import ./obstacles
 import ./pages
-import ./planning
+import ./planning { Puts }
 import ./repeats
 import ./report
 import ./tracing { Reorganization }
@@ -26,18 +26,18 @@ pub Interrupted is Shown {
 
 const already_followed = "The translation has already followed this reorganization.\n"
 
-pub fn plan(paths: Trees) -> Text {
+pub fn plan(paths: Trees, puts: Puts) -> Text {
   claim never uses files except [files.read, io.Folder.lock]
 
   top = io.Folder.open_to_read(paths.translation)
   _lock = top.lock(shared: true)
-  next = next_journal(paths, top)
+  next = next_journal(paths, puts, top)
   job = next.unfinished else return already_followed
   warn_of_unread_pages(next)
   job.report
 }
 
-pub fn links(paths: Trees) -> List<u8> {
+pub fn links(paths: Trees, puts: Puts) -> List<u8> {
   claim never uses files except [files.read, io.Folder.lock]
   claim if succeeds {
     last next_journal returned next and next.patch is some(patch) and result == patch.text
@@ -45,13 +45,13 @@ pub fn links(paths: Trees) -> List<u8> {
 
   top = io.Folder.open_to_read(paths.translation)
   _lock = top.lock(shared: true)
-  next = next_journal(paths, top)
+  next = next_journal(paths, puts, top)
   patch = next.patch else fail error.other("no record of this job's links")
   warn_of_unread_pages(next)
   patch.text
 }
 
-pub fn apply(paths: Trees) -> Text {
+pub fn apply(paths: Trees, puts: Puts) -> Text {
   claim before Journal.finish(finished, _) { last next_journal returned next and finished == next }
 
   // So a command that's refused changes nothing.
@@ -59,7 +59,7 @@ pub fn apply(paths: Trees) -> Text {
 
   top = io.Folder.open_to_edit(paths.translation)
   _lock = top.lock()
-  next = next_journal(paths, top)
+  next = next_journal(paths, puts, top)
   if next.unfinished is not none { warn_of_unread_pages(next) }
 
   // Until something has moved, there's nothing that a later run needs to know.
@@ -84,12 +84,12 @@ fn warn_of_unread_pages(next: Journal) {
 }
 
 // A half-moved tree mirrors neither original, so an interrupted job is never planned afresh.
-fn next_journal(paths: Trees, top: io.Folder) -> Journal {
-  claim before new_job(_, _, _) { Trees.check_apart(paths) returned _ }
+fn next_journal(paths: Trees, puts: Puts, top: io.Folder) -> Journal {
+  claim before new_job(_, _, _, _) { Trees.check_apart(paths) returned _ }
 
   // After an earlier job, a new one is only planned if that one is finished, AFTER is another
   // version, and the translation hasn't left BEFORE behind.
-  claim before new_job(_, _, _) {
+  claim before new_job(_, _, _, _) {
     last journal.load returned saved
       and if saved is some(earlier) {
         earlier.unfinished is none
@@ -121,7 +121,7 @@ fn next_journal(paths: Trees, top: io.Folder) -> Journal {
   }
 
   // A new job is learned from BEFORE and AFTER, in that order, and is recorded with that AFTER.
-  claim before new_job(learned, _, _) { last tracing.learn returned found and found == learned }
+  claim before new_job(learned, _, _, _) { last tracing.learn returned found and found == learned }
   claim before tracing.learn(older, newer) {
     (any trees.read_original(path) returned manual { path == paths.before and manual == older })
       and (any trees.read_original(path) returned manual {
@@ -171,7 +171,7 @@ fn next_journal(paths: Trees, top: io.Folder) -> Journal {
     )
   }
 
-  (job, patch) = new_job(change, top, paths)
+  (job, patch) = new_job(change, puts, top, paths)
   departures = repeats.departures(change, before, after)
   some(last) = saved else return Journal {
     before: before.digest(),
@@ -214,15 +214,22 @@ fn check_followed(last: Journal, before: Manual, after: Manual, top: io.Folder) 
 }
 
 // Returns the job and its patch. No page is read for a job that's refused.
-fn new_job(change: Reorganization, top: io.Folder, paths: Trees) -> (Job, Patch) {
+fn new_job(change: Reorganization, puts: Puts, top: io.Folder, paths: Trees) -> (Job, Patch) {
   claim if succeeds {
     any trees.read_translation(_) returned found {
-      result.0.legs == legs.route(planning.plan(change, found.entries), found.folders, found.review)
+      result.0.legs
+        == legs.route(planning.plan(change, found.entries, puts), found.folders, found.review)
     }
   }
 
   trees.Translation { entries, kinds, folders, review } = trees.read_translation(top)
-  placements = planning.plan(change, entries)
+  for from, _ in puts {
+    if kinds.get(from) is none | some(:folder) or change.fates.has(from) {
+      fail error.other("{system.unquoted_line(from)} is not an extra")
+    }
+  }
+
+  placements = planning.plan(change, entries, puts)
   route = legs.route(placements, folders, review)
   obstacles.check(top, paths.translation, folders, route)
   if not change.shares_contents { fail error.other("AFTER has none of BEFORE's contents") }

@@ -1,4 +1,4 @@
-// follow plan|apply|links BEFORE AFTER TRANSLATION
+// follow plan|apply|links BEFORE AFTER TRANSLATION [--put FROM=TO]...
 import cli
 import file_details
 import io
@@ -6,6 +6,8 @@ import system
 import ./commands { Trees }
 import ./journal
 import ./mover
+import ./names
+import ./planning { Puts }
 import ./trees
 
 // No file is changed or lost. These are the only ways in which the program changes the disk, and
@@ -58,20 +60,40 @@ claim before trees.may_mirror(_, _, _) {
 }
 
 // Rearranges a translation in the way that its original was rearranged.
+data CommandLine {
+  puts: List<(Text, Text)>,  // send the extra at FROM to TO, both paths in the translation
+  command: Command,
+}
+
 type Command =
   | plan(before: cli.File, after: cli.File, translation: cli.File)   // show what would move
   | apply(before: cli.File, after: cli.File, translation: cli.File)  // move the translation's files
   | links(before: cli.File, after: cli.File, translation: cli.File)  // print a patch for its links
 
-Command is cli.Cli
+CommandLine is cli.Cli { puts as "--put FROM=TO", command as "COMMAND" }
 
-fn run(command: Command) -> List<u8> {
+fn read_puts(typed: [(Text, Text)]) -> Puts {
+  var puts = Puts()
+  for (typed_from, typed_to) in typed {
+    // A FROM that can't be tidied is refused later, like any other that's not an extra.
+    from = names.tidy(typed_from) else copy typed_from
+    if puts.has(from) { fail cli.invalid("follow", "--put names {from} twice") }
+    puts[from] = names.tidy(typed_to) else fail cli.invalid(
+      "follow",
+      "--put's TO has to be a file's path inside the translation, not {typed_to}",
+    )
+  }
+
+  puts
+}
+
+fn run(command: Command, puts: Puts) -> List<u8> {
   match command {
     :plan(before, after, translation) =>
-      commands.plan(operands(before, after, translation)).into_bytes()
+      commands.plan(operands(before, after, translation), puts).into_bytes()
     :apply(before, after, translation) =>
-      commands.apply(operands(before, after, translation)).into_bytes()
-    :links(before, after, translation) => commands.links(operands(before, after, translation))
+      commands.apply(operands(before, after, translation), puts).into_bytes()
+    :links(before, after, translation) => commands.links(operands(before, after, translation), puts)
   }
 }
 
@@ -80,8 +102,9 @@ fn operands(before: cli.File, after: cli.File, translation: cli.File) -> Trees {
 }
 
 fn main() -> u8 {
-  command = cli.read<Command>("follow") catch e { return cli.report(e) }
-  io.write_stdout(run(command)) catch e {
+  line = cli.read<CommandLine>("follow") catch e { return cli.report(e) }
+  puts = read_puts(line.puts) catch e { return cli.report(e) }
+  io.write_stdout(run(line.command, puts)) catch e {
     return io.report(1, "follow: {system.unquoted_line("{e}")}")
   }
 

@@ -327,11 +327,11 @@ fn with_skipped_version(scene: fn()) {
 }
 
 // Every command has to fail with this message, and change nothing.
-fn expect_refusal(operands: Str, message: Str) {
+fn expect_refusal(operands: Str, message: Str, options: Str = "", exit_code: Int = 1) {
   (files, entries, had_journal) = (all_files(), survey(), has_folder("eu/.follow"))
   for command in ["plan", "apply", "links"] {
-    result = run_command("{command} {operands} eu")
-    expect result.exit_code == 1 and result.stdout == "" and result.stderr.contains(message)
+    result = run_command("{command} {operands} eu {options}")
+    expect result.exit_code == exit_code and result.stdout == "" and result.stderr.contains(message)
     expect all_files() == files and survey() == entries and has_folder("eu/.follow") == had_journal
   }
 }
@@ -1268,5 +1268,180 @@ test "a job that the older program began is finished, but has no patch" with sce
 
     expect run_command("apply new old eu").exit_code == 0
     expect run_command("links new old eu") == CommandResult {}
+  })
+}
+
+fn with_scattered_glossary(scene: fn()) {
+  with_trees("guide/start.md=A guide/faq.md=B", "use/start.md=A help/faq.md=B", "", () => {
+    write_translation([
+      ("guide/start.md", "Ikus [glosategia](glosategia.md#a).\n"),
+      ("guide/faq.md", "Ikus [oharrak](oharrak.txt).\n"),
+      ("guide/glosategia.md", "# Glosategia\n[Hasiera](start.md)\n"),
+      ("guide/oharrak.txt", "Oharrak\n"),
+    ])
+    scene()
+  })
+}
+
+const put_glossary = "--put guide/glosategia.md=hiztegia/hitzak.md"
+
+const glossary_report = """
+  Exceptions:
+    guide/faq.md -> help/faq.md
+    guide/start.md -> use/start.md
+
+  Local extras carried along:
+    guide/glosategia.md -> hiztegia/hitzak.md
+
+  For review, in _review/1/:
+    guide/oharrak.txt: its neighbors scattered
+
+  Links that need a person:
+    help/faq.md:1: oharrak.txt
+
+  3 following, 1 for review, 0 staying.
+  Links to mend: 2.
+
+  """
+
+const glossary_patch = """
+  --- a/hiztegia/hitzak.md
+  +++ b/hiztegia/hitzak.md
+  @@ -2 +2 @@
+  -[Hasiera](start.md)
+  +[Hasiera](../use/start.md)
+  --- a/use/start.md
+  +++ b/use/start.md
+  @@ -1 +1 @@
+  -Ikus [glosategia](glosategia.md#a).
+  +Ikus [glosategia](../hiztegia/hitzak.md#a).
+
+  """
+
+test "an extra goes where it's put, and the links to it and in it are mended" with scenarios {
+  with_scattered_glossary(() => {
+    operands = "old new eu {put_glossary}"
+    expect run_command("plan {operands}") == CommandResult { stdout: glossary_report }
+    expect run_command("links {operands}") == CommandResult { stdout: glossary_patch }
+    expect run_command("apply {operands}") == CommandResult { stdout: glossary_report }
+    expect read_file("eu/hiztegia/hitzak.md") == "# Glosategia\n[Hasiera](start.md)\n"
+    expect not has_folder("eu/guide")
+
+    // FROM is gone by now.
+    expect run_command("apply {operands}")
+      == CommandResult { stdout: "The translation has already followed this reorganization.\n" }
+    expect run_command("links {each(operands, "old new eu")}")
+      == CommandResult { stdout: glossary_patch }
+  })
+}
+
+fn with_screenshots(scene: fn()) {
+  extras = "guide/leihoa.png guide/menua.png guide/taldea.md"
+  with_trees("guide/start.md=A guide/setup.md=B", "use/start.md=A use/setup.md=B", extras, () => {
+    write_translation([
+      ("guide/start.md", "![Leihoa](leihoa.png) ![Menua](menua.png)\n"),
+      ("guide/setup.md", "[Taldea](taldea.md)\n"),
+    ])
+    scene()
+  })
+}
+
+test "an extra can be put apart from its neighbors, or where it is" with scenarios {
+  with_screenshots(() => {
+    puts = "--put guide/leihoa.png=irudiak/leihoa.png --put guide/taldea.md=guide/taldea.md"
+    stdout = """
+      Folder moves:
+        guide/ -> use/
+
+      Exceptions:
+        guide/taldea.md stays
+
+      Local extras carried along:
+        guide/leihoa.png -> irudiak/leihoa.png
+        guide/menua.png -> use/menua.png
+
+      4 following, 0 for review, 1 staying.
+      Links to mend: 2.
+
+      """
+    expect run_command("plan old new eu {puts}") == CommandResult { stdout }
+  })
+}
+
+test "only an extra can be put" with scenarios {
+  with_screenshots(() => {
+    write_translation([(".git/HEAD", "ref"), ("_review/1/unplaced/a", "held")])
+    io.make_folders("eu/hutsik") catch e { panic("{e}") }
+    for from in [
+      "guide/setup.md", "guide/leihoak.png", "guide", "guide/", "hutsik", "hutsik/", ".", ".git",
+      ".git/HEAD", "_review/1/unplaced/a", "../eu/guide/menua.png",
+    ] {
+      puts = "--put guide/taldea.md=taldea.md --put {from}=ezarpenak.md"
+      expect_refusal("old new", "follow: {from} is not an extra\n", puts)
+    }
+  })
+}
+
+test "a --put without both paths, or with the same FROM again, is a wrong command line"
+    with scenarios {
+  with_screenshots(() => {
+    for value in ["", "guide/leihoa.png", "guide/leihoa.png=", "=a.png", "="] {
+      expect_refusal("old new", "--put", "--put '{value}'", exit_code: 2)
+    }
+
+    for again in ["guide/leihoa.png=b.png", "guide/leihoa.png=a.png", "./guide/leihoa.png=b.png"] {
+      expect_refusal("old new", "twice", "--put guide/leihoa.png=a.png --put {again}", exit_code: 2)
+    }
+  })
+}
+
+test "a TO that isn't a file's path in the translation is a wrong command line" with scenarios {
+  with_screenshots(() => {
+    for to in ["../new/a.png", "use/../../a.png", "/a.png", "irudiak/", "."] {
+      expect_refusal(
+        "old new",
+        "inside the translation",
+        "--put guide/leihoa.png={to}",
+        exit_code: 2,
+      )
+    }
+  })
+}
+
+test "a --put is split at its first =, and its paths are tidied" with scenarios {
+  with_trees("a/1=A", "x/1=A", "a/1 a/g", () => {
+    expect run_command("apply old new eu --put ./a//g=./y//k=v").exit_code == 0
+    expect whereabouts() == ["a/1>x/1", "a/g>y/k=v"]
+  })
+}
+
+test "an extra that's put in a page's place is held, however that's spelled" with scenarios {
+  with_trees("a/1=A", "x/1=A", "a/1 a/g", () => {
+    result = run_command("apply old new eu --put a/g={each("x/1", "./x//1")}")
+    expect result.stdout.contains("  a/g: something else needs its place, x/1\n")
+    expect whereabouts() == ["a/1>x/1", "a/g>_review/1/unplaced/a/g"]
+  })
+}
+
+test "with some extras put by hand, everything ends where the story says" (
+  plot: Plot,
+  puts: stories.Puts,
+) with scenarios {
+  set_time_limit(120s)
+  story = stories.tell(plot, puts)
+  options = story.puts.map((from, to) => "--put {from}={to}").join(" ")
+  with_story(story, () => {
+    planned = run_command("plan old new eu {options}")
+    expect run_command("apply old new eu {options}") == CommandResult { stdout: planned.stdout }
+    expect survey() == story.last_survey()
+    expect run_command("apply old new eu {options}").exit_code == 0
+    expect survey() == story.last_survey()
+  })
+}
+
+test "the help shows --put" with scenarios {
+  with_trees("", "", "", () => {
+    expect run_command("{each("", "plan", "apply", "links")} --help").stdout
+      .contains("--put FROM=TO")
   })
 }

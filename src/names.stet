@@ -82,6 +82,14 @@ pub fn rebase(path: Str, from: Str, to: Str) -> Text {
   join(to, path.strip_prefix("{from}/") else panic("the path is below the folder"))
 }
 
+// Spells a path that a person typed as a listing would. Returns none if it could lead out of the
+// tree, or can only name a folder.
+pub fn tidy(typed: Str) -> Text? {
+  steps = typed.split('/').list()
+  if typed.starts_with("/") or steps.has("..") or ending(typed, 1) is "" | "." { return none }
+  steps.filter(step => step is not "" | ".").join("/")
+}
+
 pub fn depth(path: Str) -> Int { path.count("/") + 1 }
 
 // Returns the last `count` names of a path, or all of it if it has fewer.

@@ -17,3 +17,7 @@ expect is_within("a/b", "a") and is_within("a", "a") and is_within("a", "")
 expect not is_within("ab/c", "a")
 expect nearest_folder("a/b/c/d", folder => folder.size < 4) == "a/b"
 expect nearest_folder("a/b", _ => false) == ""
+
+expect tidy(each("a/b", "./a/b", "a//b", "a/./b")) == "a/b"
+expect tidy(".a/..b/...") == ".a/..b/..."
+expect tidy(each("", ".", "..", "/a", "../a", "a/../b", "a/..", "a/", "a/.")) is none
