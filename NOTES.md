@@ -69,7 +69,7 @@ The disk
 - Symbolic links are moved and never followed. Pipes and empty folders are carried like files, and a folder that the moves leave empty is removed.
 - `.git`, `.hg` and `.svn` are ignored in the original, and are each one extra in the translation. `_review` and `.follow` are ignored at the top of every tree.
 - A new folder gets the owner, where the user may set it, and the mode of the folder that it stands for, with full access for its owner. ACLs and attributes of folders aren't copied. A folder that already exists keeps its own. `.follow` and `_review` stand for the top, but the journal and the reports get the user's usual mode.
-- Nothing moves if the translation and an original are inside one another, if a folder that has to change is read-only or on another disk, or if a TO is too long for the disk.
+- Nothing moves if the translation and an original are inside one another, if a folder that has to change is read-only or on another disk, or if a name in a TO is too long for the disk.
 - A second run waits for the first.
 - While a job is unfinished, all commands use its saved plan and say so, whichever originals they're given. But one with a `--put` that the job wasn't given is refused. A file that someone has removed meanwhile is reported and skipped. One that's in the way stops the job until a person moves it.
 - After a job, the same AFTER moves nothing, and counts as already followed. But if BEFORE isn't that job's, and the translation has a file at a path where BEFORE has one and AFTER doesn't, all commands fail and name the first in byte order as left behind. An older journal may lack that job's BEFORE, so with one, a command that only drops pages passes for the last command.

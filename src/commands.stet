@@ -223,10 +223,12 @@ fn new_job(change: Reorganization, puts: Puts, top: io.Folder, paths: Trees) -> 
   }
 
   trees.Translation { entries, kinds, folders, review } = trees.read_translation(top)
-  for from, _ in puts {
+  for from, to in puts {
     if kinds.get(from) is none | some(:folder) or change.fates.has(from) {
       fail error.other("{system.unquoted_line(from)} is not an extra")
     }
+
+    obstacles.check_names(top, to)
   }
 
   placements = planning.plan(change, entries, puts)

@@ -21,6 +21,14 @@ pub fn check(top: io.Folder, top_path: Path, existing: Map<Text, Access>, route:
   }
 }
 
+// Fails if the disk can't hold one of a path's names. The path's folders may not be made yet, so
+// each name is looked up at the top.
+pub fn check_names(top: io.Folder, path: Str) {
+  for name in path.split('/') {
+    _ = top.stat(name) catch io.Error { reason: :invalid, .. } { fail top.error(path, :invalid) }
+  }
+}
+
 // Returns the folders that gain or lose a name.
 fn changed_folders(route: [Leg]) -> Set<Text> {
   var folders = Set<Text>()
