@@ -139,6 +139,13 @@ fn next_journal(paths: Trees, puts: Puts, top: io.Folder) -> Journal {
         }))
   }
 
+  // A new job is planned with the puts that were given, and no job goes on against one of them.
+  claim before new_job(_, planned, _, _) { planned == puts }
+  claim if succeeds { new_job never called or result.puts == puts }
+  claim if succeeds and result.unfinished is not none {
+    every from, to in puts { result.puts.get(from) == to }
+  }
+
   // No job is taken on for folders that are plainly wrong.
   claim if succeeds {
     new_job never called
@@ -148,6 +155,13 @@ fn next_journal(paths: Trees, puts: Puts, top: io.Folder) -> Journal {
 
   saved = journal.load(top)
   if saved is some(last) and last.unfinished is not none {
+    // Its plan could carry that extra somewhere else.
+    if last.unplanned(puts).first() is some(from) {
+      fail error.other(
+        "an interrupted job has to be finished first, and it wasn't given this --put for {system.unquoted_line(from)}"
+      )
+    }
+
     Log.line(
       "follow: an earlier run was interrupted, so this is its plan, and the originals weren't read"
     )
@@ -159,6 +173,12 @@ fn next_journal(paths: Trees, puts: Puts, top: io.Folder) -> Journal {
   paths.check_apart()
   if saved is some(last) and last.after == after.digest() {
     check_followed(last, before, after, top)
+    for from in last.unplanned(puts) {
+      Log.line(
+        "follow: the job is already done, so the --put for {system.unquoted_line(from)} wasn't used"
+      )
+    }
+
     return last
   }
 
@@ -180,6 +200,7 @@ fn next_journal(paths: Trees, puts: Puts, top: io.Folder) -> Journal {
     departures,
     last_before: before.digest(),
     patch,
+    puts,
   }
 
   // If nothing moves, the translation still mirrors this BEFORE, which may be used again. So may
@@ -193,6 +214,7 @@ fn next_journal(paths: Trees, puts: Puts, top: io.Folder) -> Journal {
     departures: repeats.still_away(last.departures, after) + departures,
     last_before: before.digest(),
     patch,
+    puts,
   }
 }
 

@@ -6,6 +6,7 @@ import ./fingerprints { Digest }
 import ./legs { Leg, NewFolder }
 import ./mover
 import ./names
+import ./planning { Puts }
 import ./repeats { Departure }
 import ./trees
 
@@ -21,7 +22,7 @@ pub data Patch { text: List<u8>, warnings: List<Text> }
 // last job that moved or dropped anything, until a dropped page is restored. `departures` covers
 // all jobs so far.
 // `last_before` is the BEFORE of the very last job, and `patch` mends that job's links. Older
-// journals have neither.
+// journals have neither. `puts` are those that the job was planned with.
 pub data Journal {
   before: Digest?,
   after: Digest,
@@ -29,6 +30,7 @@ pub data Journal {
   departures: List<Departure> = [],
   last_before: Digest? = none,
   patch: Patch? = none,
+  puts: Puts = Map(),
 }
 
 pub Journal is Bytes { is_saved = true }
@@ -37,6 +39,11 @@ pub fn load(top: io.Folder) -> Journal? {
   saved = top.read(path) catch io.Error { reason: :missing, .. } { return none }
   bytes.try_decode<Journal>(saved)
     else fail error.other("the translation's .follow/journal is damaged")
+}
+
+// Returns the FROM of each of these puts that the last job wasn't planned with.
+pub fn Journal.unplanned(self, puts: Puts) -> List<Text> {
+  puts.filter_map((from, to) => if @puts.get(from) == to { none } else { copy from })
 }
 
 // Does what's left, and returns the new paths of the files that somebody else removed meanwhile.
@@ -60,8 +67,9 @@ pub fn Journal.finish(self, top: io.Folder) -> List<Text> {
       and legs_of(recorded) == legs_of(@unfinished)[mover.travel.calls.size..]
   }
 
-  // Every record has the job's patch.
+  // Every record has the job's patch and its puts.
   claim before bytes.encode<Journal>(record) { record.patch == @patch }
+  claim before bytes.encode<Journal>(record) { record.puts == @puts }
 
   claim if succeeds {
     last Journal.save(_, _, recorded) returned _ and recorded is none

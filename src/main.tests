@@ -1439,6 +1439,64 @@ test "with some extras put by hand, everything ends where the story says" (
   })
 }
 
+test "an interrupted job keeps its puts, and refuses any other" with scenarios {
+  with_trees("a/1=A", "x/1=A", "a/1 a/g a/h", () => {
+    main_host().edit_disk(disk => { disk.denied = ["eu/x"] })
+    expect run_command("apply old new eu --put a/g=y/g").stderr.contains("apply again to finish")
+    main_host().edit_disk(disk => { disk.denied = [] })
+    for puts in ["--put a/g=z/g", "--put a/h=a/h", "--put a/g=y/g --put a/h=y/h"] {
+      expect_refusal("old new", "it wasn't given this --put for a/", puts)
+    }
+
+    expect run_command("apply old new eu {each("", "--put a/g=y/g")}").exit_code == 0
+    expect whereabouts() == ["a/1>x/1", "a/g>y/g", "a/h>x/h"]
+  })
+}
+
+test "a --put that comes after its job moves nothing, and gets a warning" with scenarios {
+  with_trees("a/1=A", "x/1=A", "a/1 a/g", () => {
+    expect run_command("apply old new eu {each("", "--put a/g=x/g")}").exit_code == 0
+    from = each("a/g", "x/g")
+    expect run_command("apply old new eu --put {from}=y/g") == CommandResult {
+      stdout: "The translation has already followed this reorganization.\n",
+      stderr: "follow: the job is already done, so the --put for {from} wasn't used\n",
+    }
+
+    expect whereabouts() == ["a/1>x/1", "a/g>x/g"]
+  })
+}
+
+test "a --put holds for one job, and the next can have its own" with scenarios {
+  with_trees("a/1=A", "x/1=A", "a/1 a/g a/h", () => {
+    write_original("newer", "y/1=A")
+    expect run_command("apply old new eu --put a/g=x/k").exit_code == 0
+    for _ in 0..2 {
+      expect run_command("apply new newer eu --put x/h=h").stderr == ""
+    }
+
+    expect whereabouts() == ["a/1>y/1", "a/g>y/k", "a/h>h"]
+  })
+}
+
+test "whatever fails, the same command takes an extra where it was put" with scenarios {
+  set_time_limit(120s)
+  with_trees("a/1=A", "x/1=A", "a/1 a/g", () => {
+    command = "apply old new eu --put a/g=y/k"
+    _ = simulate(() => run_command(command))
+    expect read_file("eu/x/g") is none
+    expect run_command(command).exit_code == 0
+    power_loss()
+    expect whereabouts() == ["a/1>x/1", "a/g>y/k"]
+  })
+}
+
+test "of two jobs at once that put an extra in different places, only one is done" with scenarios {
+  set_time_limit(120s)
+  with_trees("a=A", "a=A", "a g", () => {
+    check_concurrent("apply old new eu --put g=h", "apply old new eu --put g=k")
+  })
+}
+
 test "the help shows --put" with scenarios {
   with_trees("", "", "", () => {
     expect run_command("{each("", "plan", "apply", "links")} --help").stdout
