@@ -1,8 +1,7 @@
 # Notes
 
 ## Open questions
-- **What if the TO of a `--put` is taken?** Taken to be as for any carried extra, so it's held for review and the rest of the job goes on. That's so if TO clashes with a page, with any path of the new original, with another extra's place, or with `_review` or `.follow`. A `--put` doesn't outrank an extra that's carried to the same place: both are held.
-- **What if a `--put` comes after the job is finished?** Taken to change nothing, since the same AFTER moves nothing. The command succeeds without looking for FROM, as rules 6 and 11 need, and warns of each `--put` that the job wasn't given.
+None.
 
 ## Rules that must always hold
 1. None of my translated files is changed, overwritten or lost, even if the program is killed or the power fails.
@@ -43,6 +42,8 @@ Extras
 - It also moves an extra that would have stayed, such as a hidden one at the top. The extras that stay because of that one still do.
 - FROM may be a symbolic link or a pipe, but not an empty folder, a repository or anything in one, or a file in `_review`.
 - `./` and doubled slashes are ignored in FROM and TO. A TO that begins with `/`, has a `..`, or ends in `/` or `/.` is a wrong command line.
+- If TO clashes with a page, with any path of the new original, with another extra's place, or with `_review` or `.follow`, the file is held and the rest of the job goes on. A `--put` doesn't outrank an extra that's carried to the same place: both are held.
+- One that comes after the job is finished changes nothing. The command succeeds without looking for FROM, and warns of each `--put` that the job wasn't given.
 - It holds for one job. In the next, the file is an extra like any other.
 
 The report
