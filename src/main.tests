@@ -145,6 +145,57 @@ test "a translation isn't renamed to a one-page edition" with scenarios {
   })
 }
 
+// Returns a line such as "install1 install2 install3".
+fn words(stem: Str, last: Size, first: Size = 1) -> Text {
+  List.filled_by(last + 1 - first, i => "{stem}{first + i}").join(" ") + "\n"
+}
+
+fn write_files(files: [(Str, Text)]) {
+  for (path, text) in files { write_file("./{path}", text) }
+}
+
+test "a stable page that catches up with dev stays, and so does dev's" with scenarios {
+  with_trees("", "", "stable/install.md dev/install.md dev/oharrak.txt", () => {
+    write_files([
+      ("old/stable/install.md", words("install", 60)),
+      ("old/dev/install.md", words("install", 65)),
+      ("new/stable/install.md", words("install", 65)),
+      ("new/dev/install.md", words("install", each(70, 65))),
+    ])
+    files = all_files()
+    expect run_command("{each("plan", "apply")} old new eu")
+      == CommandResult { stdout: "0 following, 0 for review, 3 staying.\n" }
+    expect all_files() == files
+  })
+}
+
+test "an exact swap, and a release made by renaming folders, are followed" with scenarios {
+  with_trees("", "", "stable/install.md dev/install.md sync/mac.md sync/unix.md", () => {
+    write_files([
+      ("old/stable/install.md", words("install", 60)),
+      ("old/dev/install.md", words("install", 65)),
+      ("new/v1/install.md", words("install", 60)),
+      ("new/stable/install.md", words("install", 65)),
+      ("old/sync/mac.md", words("sync", 60)),
+      ("old/sync/unix.md", words("sync", 65)),
+      ("new/sync/mac.md", words("sync", 65)),
+      ("new/sync/unix.md", words("sync", 60)),
+    ])
+    expect run_command("plan old new eu").stdout == """
+      Folder moves:
+        dev/ -> stable/
+        stable/ -> v1/
+
+      Exceptions:
+        sync/mac.md -> sync/unix.md
+        sync/unix.md -> sync/mac.md
+
+      4 following, 0 for review, 0 staying.
+
+      """
+  })
+}
+
 test "files can swap names, with each other or with folders" with scenarios {
   with_trees("a=A b=B c=C d/index=D", "a=B b=A c/index=C d=D", "a b c d/index", () => {
     expect run_command("apply old new eu").exit_code == 0
