@@ -286,3 +286,66 @@ test "whatever becomes of many identical pages, each has only a few leads" (
   change = learn(manual(crowd("old", before)), manual(crowd("new", after)))
   for _, fate in change.fates { expect fate.leads().size <= 10 }
 }
+
+// A manual's versions side by side. Each starts `lead` edits ahead of the last, and makes `edits`.
+data Version { lead: Lead, edits: Edits }
+type Lead = Int where 1 <= it <= 2
+type Edits = Int where 0 <= it <= 3
+type Versions = List<Version> where 2 <= it.size <= 4
+
+fn after_edits(count: Int) -> Text { "ABCDEFGH" + "abcdefghijk"[..count] }
+
+test "versions that only gain text in their places all stay, whichever they come to match" (
+  versions: Versions,
+) {
+  var before = "", after = "", start = 0
+  for i, version in versions {
+    start += version.lead
+    before.add(" v{i}/page={after_edits(start)}")
+    after.add(" v{i}/page={after_edits(start + version.edits)}")
+  }
+
+  change = learn(manual(before), manual(after))
+  for path, fate in change.fates { expect fate == :traced(path) }
+  expect change.rewritten.is_empty()
+}
+
+// Both versions have up to one page at each of a few paths, and the pages are much alike.
+table Wording | letters: Str {
+  short       | "ABC"
+  longer      | "ABCD"
+  longest     | "ABCDE"
+  forked      | "ABCF"
+  other       | "XY"
+  joined      | "ABCXY"
+}
+
+type Lookalikes = [Wording?; 5]
+
+fn listing_of(pages: Lookalikes) -> Text {
+  var listing = ""
+  for i, page in pages {
+    if page is some(wording) { listing.add(" {i}/page={wording.letters}") }
+  }
+
+  listing
+}
+
+test "a page that's still whole in its place, and nowhere else, never gives way to another such" (
+  before: Lookalikes,
+  after: Lookalikes,
+) {
+  change = learn(manual(listing_of(before)), manual(listing_of(after)))
+  whole = List.filled_by(before.size, i => i).filter(i => {
+    before[i] is some(was) and after[i] is some(now) and now.letters.contains(was.letters)
+  })
+
+  for i in whole {
+    if after.count(page => page == before[i]) > Int(after[i] == before[i]) { continue }
+    path = "{i}/page"
+    expect whole.all(other => other == i or change.fates["{other}/page"] != :traced(path))
+
+    // Nor is it taken out of the translation, unless another page has its path.
+    expect change.fates[path] is :traced(_) or change.fates.any((_, fate) => fate == :traced(path))
+  }
+}
