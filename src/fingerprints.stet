@@ -12,6 +12,10 @@ pub type Phrase = Int where it >= 0
 // The phrases are sorted and distinct. A binary file has none.
 pub data Fingerprint { digest: Digest, phrases: List<Phrase> }
 
+pub fn Fingerprint.has(self, phrase: Phrase) -> Bool {
+  @phrases.get(@phrases.partition_point(other => other < phrase)) == phrase
+}
+
 pub const empty_digest: Digest = sha256.sha256([])
 
 // The first byte of U+3000 and all later characters. Chinese and Japanese have no spaces between

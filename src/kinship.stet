@@ -1,21 +1,26 @@
-// Finds where each old content lives on in the new version, going by contents alone.
+// Finds where each old content lives on in the new version. That goes by contents alone, except
+// where a page has a right to its own path.
 import parallel
-import ./fingerprints { Phrase }
+import ./fingerprints { Fingerprint, Phrase }
 import ./manuals { Content, Manual }
+import ./tenures { Tenures }
+
+pub data Kinship { families: List<Family>, tenures: Tenures }
 
 // Old files that were identical, and the new files that may be one of them. `is_intact` says that
-// they're all still there, unchanged. `remains` says where the text went, for a member that's left
-// without a successor.
+// they're all still there, unchanged. `stayers` are the members that keep their paths in any case.
+// `remains` says where the text went, for a member that's left without a successor.
 pub data Family {
   members: List<Text>,
   is_blank: Bool,
   is_intact: Bool,
+  stayers: List<Text>,
   successors: List<Text>,
   remains: Remains,
 }
 
 pub fn Family.is_found(self) -> Bool {
-  not @is_blank and (not @successors.is_empty() or @remains is not :gone)
+  not @is_blank and not (@stayers.is_empty() and @successors.is_empty() and @remains is :gone)
 }
 
 // An eroded page has lost much of its text, and `main` has the most of what's left. It was edited
@@ -245,6 +250,20 @@ fn Evidence.credit(self, edit shares: Map<Size, Int>, holders: [Occurrence], wor
   }
 }
 
+// Whether a new file has half of an old one's text. It needn't be fresh.
+fn Evidence.is_recognized(self, older: Fingerprint, newer: Fingerprint) -> Bool {
+  if older.digest == newer.digest { return true }
+
+  var total = 0, share = 0
+  for phrase in older.phrases {
+    worth = weight(@before.find(phrase).size)
+    total += worth
+    if newer.has(phrase) { share += worth }
+  }
+
+  total > 0 and 2 * share >= total
+}
+
 // For each heir, returns the old content that gave it the most text, or none if there's a tie.
 // Between equal givers, the one that had less else to say is the closer relative.
 fn main_sources(legacies: [Legacy], competes: fn(Size) -> Bool) -> Map<Size, Size?> {
@@ -263,9 +282,31 @@ fn main_sources(legacies: [Legacy], competes: fn(Size) -> Bool) -> Map<Size, Siz
   sources
 }
 
-pub fn families(before: Manual, after: Manual) -> List<Family> {
+// All that's known of each old content. `copies` has the exact copies that its pages may follow,
+// and `is_settled` says that they're all recognized at their own paths.
+type Study {
+  before: read Manual,
+  after: read Manual,
+  evidence: read Evidence,
+  tenures: read Tenures,
+  copies: [List<Text>],
+  is_settled: [Bool],
+  legacies: [Legacy],
+  sources: Map<Size, Size?>,
+}
+
+pub fn study(before: Manual, after: Manual) -> Kinship {
   is_fresh = after.contents.map(content => before.copies_of(content).is_empty())
   evidence = Evidence { before: PhraseIndex(before), after: PhraseIndex(after), is_fresh }
+  recognized = parallel.map(before.contents, content => content.paths.filter(path => {
+    after.position_at(path) is some(own)
+      and evidence.is_recognized(content.fingerprint, after.contents[own].fingerprint)
+  }))
+
+  tenures = Tenures(before, after, Set.of(recognized.flatten()))
+  copies = before.contents.map(content => tenures.open_to(content.paths, after.copies_of(content)))
+  is_settled =
+    before.contents.map(content => { content.paths.all(path => tenures.recognized.has(path)) })
 
   legacies = parallel.map(before.contents, content => {
     is_untouched = after.copies_of(content) == content.paths
@@ -273,43 +314,69 @@ pub fn families(before: Manual, after: Manual) -> List<Family> {
   })
 
   // A content that survives as it was only gets the heirs that no other has a claim to.
-  sources = main_sources(legacies, source => after.copies_of(before.contents[source]).is_empty())
-  parallel.map(List.filled_by(legacies.size, source => source), source => {
-    content = before.contents[source]
-    if after.copies_of(content).size < content.paths.size
-        and evidence.split_behind_editions(source) is some(split) {
-      return family(content, split, [], after)
-    }
-
-    legacy = legacies[source]
-    own_heirs = legacy.heirs.keys().filter(heir => not sources.has(heir) or sources[heir] == source)
-    parts = evidence.hidden_parts(content.fingerprint.phrases, legacy, own_heirs)
-    if parts.is_empty() { return family(content, legacy, own_heirs, after) }
-    family(content, Legacy { total: legacy.total, parts }, [], after)
-  })
+  sources = main_sources(legacies, source => copies[source].is_empty())
+  found = Study { before, after, evidence, tenures, copies, is_settled, legacies, sources }
+  families = parallel.filled_by(legacies.size, source => found.family_of(source))
+  Kinship { families, tenures }
 }
 
-fn family(content: Content, legacy: Legacy, own_heirs: [Size], after: Manual) -> Family {
-  copies = after.copies_of(content)
+fn Study.family_of(self, source: Size) -> Family {
+  content = @before.contents[source]
+  phrases = content.fingerprint.phrases
+  contested = content.paths.filter(path => @is_contested(source, path))
+  if @copies[source].size < content.paths.size
+      and @evidence.split_behind_editions(source) is some(split) {
+    return @family(source, split, [], [])
+  }
+
+  legacy = @legacies[source]
+  own_heirs = legacy.heirs.keys().filter(heir => not @sources.has(heir) or @sources[heir] == source)
+  parts = @evidence.hidden_parts(phrases, legacy, own_heirs)
+  if not parts.is_empty() {
+    return @family(source, Legacy { total: legacy.total, parts }, [], [])
+  }
+
+  @family(source, legacy, own_heirs, if legacy.parts.is_empty() { contested } else { [] })
+}
+
+// Whether a page is protected, and the new file at its path is closest to another old content,
+// whose pages can't take it.
+fn Study.is_contested(self, source: Size, path: Str) -> Bool {
+  if not @tenures.protected.has(path) { return false }
+  own = @after.position_at(path) else panic("a protected page is still there")
+  closest = @before.position_of(@after.contents[own]) else (@sources.get(own) else return false)
+  closest is some(rival) and rival != source and @is_settled[rival]
+}
+
+fn Study.family(
+  self,
+  source: Size,
+  legacy: Legacy,
+  own_heirs: [Size],
+  take stayers: List<Text>,
+) -> Family {
+  content = @before.contents[source]
+  (members, copies) = (content.paths, @copies[source])
 
   // Where exact copies account for every member, a similar page is a new one. But if it's at a
   // member's own path, that member was edited, and the copy is an archive of it.
-  edited = paths_of(own_heirs, after)
-    .filter(path => copies.size < content.paths.size or content.paths.has(path))
+  similar =
+    paths_of(own_heirs, @after).filter(path => copies.size < members.size or members.has(path))
+  edited = @tenures.open_to(members, similar)
 
   remains: Remains = if legacy.remnant is some(main) {
-    :eroded(paths_of([main], after), paths_of(legacy.parts, after))
+    :eroded(paths_of([main], @after), paths_of(legacy.parts, @after))
   } else if not legacy.parts.is_empty() {
-    :split(paths_of(legacy.parts, after))
-  } else if own_heirs.size < legacy.heirs.size {
-    :merged(paths_of(legacy.heirs.keys(), after))
+    :split(paths_of(legacy.parts, @after))
+  } else if own_heirs.size < legacy.heirs.size or edited.size < similar.size {
+    :merged(paths_of(legacy.heirs.keys(), @after))
   } else {
     :gone
   }
 
   is_blank = content.fingerprint.digest == fingerprints.empty_digest
-  is_intact = Set.of(copies).has_all(Set.of(content.paths))
-  Family { members: content.paths, is_blank, is_intact, successors: copies + edited, remains }
+  is_intact = Set.of(copies).has_all(Set.of(members))
+  Family { members, is_blank, is_intact, stayers, successors: copies + edited, remains }
 }
 
 fn paths_of(contents: [Size], manual: Manual) -> List<Text> {

@@ -2,7 +2,7 @@ import ./samples { manual }
 
 // Returns the successors and the remains of the first old file.
 fn kin(before: Str, after: Str) -> Text {
-  first = families(manual(before), manual(after))[0]
+  first = study(manual(before), manual(after)).families[0]
   first.successors.join(" ") + match first.remains {
     :gone => ""
     :split(parts) => "(split {parts.join(" ")})"

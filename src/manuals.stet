@@ -5,17 +5,27 @@ import ./fingerprints { Digest, Fingerprint }
 // What one file holds, or several identical ones.
 pub data Content { paths: List<Text>, fingerprint: Fingerprint }
 
-pub type Manual { pub readonly contents: List<Content>, positions: Map<Digest, Size> }
+// A position is that of a content in `contents`.
+pub type Manual {
+  pub readonly contents: List<Content> = [],
+  positions: Map<Digest, Size> = Map(),
+  positions_by_path: Map<Text, Size> = Map(),
+}
 
-pub fn Manual.new() -> Manual { Manual { contents: [], positions: Map() } }
+pub fn Manual.new() -> Manual { Manual {} }
 
 pub fn Manual.add(edit self, path: Str, take fingerprint: Fingerprint) {
-  if @positions.get(fingerprint.digest) is some(position) {
-    @contents[position].paths.push(path)
-  } else {
-    @positions[fingerprint.digest] = @contents.size
-    @contents.push(Content { paths: [path], fingerprint })
-  }
+  position: Size = @positions.get_or_insert(fingerprint.digest, @contents.size)
+  if position == @contents.size { @contents.push(Content { paths: [], fingerprint }) }
+  @contents[position].paths.push(path)
+  @positions_by_path[path] = position
+}
+
+pub fn Manual.position_at(self, path: Str) -> Size? { @positions_by_path.get(path) }
+
+// The content may be from another version.
+pub fn Manual.position_of(self, content: Content) -> Size? {
+  @positions.get(content.fingerprint.digest)
 }
 
 pub fn Manual.paths(self) -> List<Text> { @contents.flat_map(content => content.paths) }
@@ -31,7 +41,7 @@ pub fn Manual.digests(self) -> Map<Text, Digest> {
 
 // Returns the files that hold exactly this content, which may be from another version.
 pub fn Manual.copies_of(self, content: Content) -> List<Text> {
-  position = @positions.get(content.fingerprint.digest) else return []
+  position = @position_of(content) else return []
   @contents[position].paths
 }
 

@@ -1,8 +1,9 @@
 // Settles what became of each file of the original. Contents decide, and places only break ties.
 import ./folder_moves { FolderMoves, Trail }
-import ./kinship { Family }
+import ./kinship { Family, Kinship }
 import ./manuals { Manual }
 import ./names
+import ./tenures { Tenures }
 
 const most_shared_leads = 10
 
@@ -56,13 +57,14 @@ pub fn learn(before: Manual, after: Manual) -> Reorganization {
       or (result.folder_moves.neighbors_in(folder) is some(poll) and poll.votes == votes)
   }
 
-  families = kinship.families(before, after)
+  Kinship { families, tenures } = kinship.study(before, after)
   new_paths = after.paths()
-  var pairs = Pairs {}
+  var pairs = Pairs { tenures }
   pairs.match_plain_cases(families)
   pairs.match_lookalikes(families)
   pairs.match_remains(families)
   rewritten = pairs.match_rewrites(families, new_paths)
+  pairs.match_protected(families)
 
   fates = pairs.fates(families)
   Reorganization {
@@ -81,15 +83,16 @@ fn trails_of(fates: Map<Text, Fate>) -> List<Trail> {
 }
 
 // The old and new files that have been matched so far, one to one.
-type Pairs { new_paths: Map<Text, Text> = Map(), taken: Set<Text> = Set() }
+type Pairs { tenures: Tenures, new_paths: Map<Text, Text> = Map(), taken: Set<Text> = Set() }
+  claim every from, to in @new_paths { @tenures.allows(from, to) }
   claim every _, to in @new_paths { @taken.has(to) }
   claim every from, to in @new_paths {
     every other_from, other_to in @new_paths { to != other_to or from == other_from }
   }
 
-fn Pairs.add(edit self, from: Str, to: Str) {
-  require not @new_paths.has(from) and not @taken.has(to)
-
+// Matches two files, unless either is matched already or a page's right to its path forbids it.
+fn Pairs.propose(edit self, from: Str, to: Str) {
+  if @new_paths.has(from) or @taken.has(to) or not @tenures.allows(from, to) { return }
   @new_paths[from] = to
   @taken.add(to)
 }
@@ -100,10 +103,12 @@ fn Pairs.folder_moves(self) -> FolderMoves { folder_moves.learn(@trails()) }
 
 // A file that's unchanged in its place hasn't moved, however many copies were made of it.
 fn Pairs.match_plain_cases(edit self, families: [Family]) {
+  for path in families.flat_map(family => family.stayers) { @propose(path, path) }
   for family in families {
     [from] = family.members else continue
     if family.is_blank { continue }
-    if family.is_intact { @add(from, from) } else if family.successors is [to] { @add(from, to) }
+    if family.is_intact { @propose(from, from) }
+    if family.successors is [to] { @propose(from, to) }
   }
 }
 
@@ -185,6 +190,16 @@ fn Pairs.match_rewrites(edit self, families: [Family], new_paths: [Text]) -> Set
   }))
 }
 
+// A protected page that's left over stays, if nothing else took its path and it wasn't split.
+fn Pairs.match_protected(edit self, families: [Family]) {
+  for family in families {
+    if family.remains is :split(_) | :eroded(_, _) { continue }
+    for path in family.members {
+      if @tenures.protected.has(path) { @propose(path, path) }
+    }
+  }
+}
+
 // Pairs each unmatched old and new file that are alone in having the same key.
 fn Pairs.match_by(
   edit self,
@@ -196,7 +211,7 @@ fn Pairs.match_by(
   seekers = olds.filter(path => not @new_paths.has(path)).group_by(path => old_key(path))
   offers = news.filter(path => not @taken.has(path)).group_by(path => new_key(path))
   for key, group in seekers {
-    if group is [from] and offers.get(key) is some([to]) { @add(from, to) }
+    if group is [from] and offers.get(key) is some([to]) { @propose(from, to) }
   }
 }
 
