@@ -106,6 +106,10 @@ fn PhraseIndex.without(self, left_out: [Size], phrases: [Phrase]) -> PhraseIndex
 
 fn PhraseIndex.length(self, content: Size) -> Size { @contents[content].fingerprint.phrases.size }
 
+fn PhraseIndex.files_with(self, phrase: Phrase) -> Int {
+  @find(phrase).sum(holder => @contents[holder.content].paths.size)
+}
+
 // Whether a content is a giant that has hardly any text but that of shorter files.
 fn PhraseIndex.is_compilation(self, content: Size) -> Bool {
   if not @giants.has(content) { return false }
@@ -264,6 +268,35 @@ fn Evidence.is_recognized(self, older: Fingerprint, newer: Fingerprint) -> Bool 
   total > 0 and 2 * share >= total
 }
 
+// Looks for a split in a page whose `own` file has become a copy of another old page. Its other
+// parts may well be copies too, so here they needn't be fresh.
+fn Evidence.parts_beside(self, phrases: [Phrase], own: Size) -> List<Size> {
+  var total = 0, shares = Map<Size, Int>(), departed = List<Phrase>()
+  for phrase in phrases {
+    worth = weight(@before.find(phrase).size)
+    if worth == 0 { continue }
+    total += worth
+    for holder in @after.find(phrase) { shares.get_or_insert(holder.content, 0) += worth }
+
+    // If fewer files have it now, it was deleted here, and the others had it all along.
+    if not @after.contents[own].fingerprint.has(phrase)
+        and @after.files_with(phrase) >= @before.files_with(phrase) {
+      departed.push(phrase)
+    }
+  }
+
+  // A file with half of the text is another version of the page, or an edition.
+  shares.retain((_, share) => share >= least_evidence and 2 * share < total)
+  var left = 0, parts = Set<Size>()
+  for phrase in departed {
+    takers = @after.find(phrase).map(holder => holder.content).filter(taker => shares.has(taker))
+    if not takers.is_empty() { left += weight(@before.find(phrase).size) }
+    parts.extend(takers)
+  }
+
+  if left * split_fraction >= total { parts.keys() + [own] } else { [] }
+}
+
 // For each heir, returns the old content that gave it the most text, or none if there's a tie.
 // Between equal givers, the one that had less else to say is the closer relative.
 fn main_sources(legacies: [Legacy], competes: fn(Size) -> Bool) -> Map<Size, Size?> {
@@ -324,6 +357,15 @@ fn Study.family_of(self, source: Size) -> Family {
   content = @before.contents[source]
   phrases = content.fingerprint.phrases
   contested = content.paths.filter(path => @is_contested(source, path))
+
+  // A page that has caught up with another has a main heir that its legacy doesn't know of.
+  owns = contested.filter_map(path => @after.position_at(path))
+  if owns.first_where(own => not @evidence.is_fresh[own]) is some(own) {
+    parts = @evidence.parts_beside(phrases, own)
+    if not parts.is_empty() { return @family(source, Legacy { parts }, [], []) }
+    if contested.size == content.paths.size { return @family(source, Legacy {}, [], contested) }
+  }
+
   if @copies[source].size < content.paths.size
       and @evidence.split_behind_editions(source) is some(split) {
     return @family(source, split, [], [])

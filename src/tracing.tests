@@ -310,6 +310,19 @@ test "versions that only gain text in their places all stay, whichever they come
   expect change.rewritten.is_empty()
 }
 
+test "a page that catches up with another is split only if its own text left" {
+  expect fates("s=ABCD d=ABCDE", "s=ABCDE d=ABE d2=CD") == "d:split(d d2) s>s"
+  expect fates("s=ABCD d=ABC d2=D", "s=ABC s2=D d=ABCZ d2=D") == "d2>d2 d>d s:split(d2 s s2)"
+  expect fates("s=ABCD d=ABC d2=D", "s=ABC d=ABCZ d2=DY") == "d2>d2 d>d s>s"
+  expect fates("s=ABCDEFGH d=ABCDEFG", "s=ABCDEFG d=ABCDEFGZ v1=ABCDEFGHY") == "d>d s>s"
+}
+
+test "lookalikes that swapped and were edited stay, but one that's gone from its path follows" {
+  expect fates("a=ABCDEFGHI b=ABCDEFGHJ", "a=ABCDEFGHJY b=ABCDEFGHIZ") == "a>a b>b"
+  expect fates("s=ABC d=ABCD", "s=ABCD") == "d>s s:dropped"
+  expect fates("s=ABC d=ABCD", "s=ABCDE v1=ABCZ") == "d>s s>v1"
+}
+
 // Both versions have up to one page at each of a few paths, and the pages are much alike.
 table Wording | letters: Str {
   short       | "ABC"
