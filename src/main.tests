@@ -196,6 +196,56 @@ test "an exact swap, and a release made by renaming folders, are followed" with 
   })
 }
 
+fn command_page(name: Str, line: Int) -> Text {
+  """
+    # {name}
+    This command is part of the standard set, and takes the usual options.
+    [Source](../cli.c#L{line}-L{line + 9}) on the web.
+
+    """
+}
+
+test "pages from one template stay when only their line numbers shift" with scenarios {
+  names = "add cat cp cut df du ls mv rm tar".words().list()
+  with_trees("", "", names.map(name => "api/{name}.md").join(" "), () => {
+    for i, name in names {
+      write_file("old/api/{name}.md", command_page(name, 10 * i + 10))
+      write_file("new/api/{name}.md", command_page(name, 10 * i + 20))
+    }
+
+    expect run_command("plan old new eu")
+      == CommandResult { stdout: "0 following, 0 for review, 10 staying.\n" }
+  })
+}
+
+fn chapter_page(title: Str, length: Size) -> Text {
+  (menu, body) = (words("menu", 80), words(title.lower_ascii(), length))
+  "<title>{title}</title>\n<nav>{menu.trim()}</nav>\n<p>{body.trim()}</p>\n"
+}
+
+test "renumbered chapters follow, though they're mostly their template" with scenarios {
+  with_trees("", "", "ch1.html ch2.html ch3.html ch4.html ch5.html ch6.html", () => {
+    write_file("new/ch1.html", chapter_page("Preface", 12))
+    for i, title in ["Start", "Mail", "Chat", "Print", "Scan", "Backup"] {
+      write_file("old/ch{i + 1}.html", chapter_page(title, 12))
+      write_file("new/ch{i + 2}.html", chapter_page(title, 13))
+    }
+
+    expect run_command("plan old new eu").stdout == """
+      Exceptions:
+        ch1.html -> ch2.html
+        ch2.html -> ch3.html
+        ch3.html -> ch4.html
+        ch4.html -> ch5.html
+        ch5.html -> ch6.html
+        ch6.html -> ch7.html
+
+      6 following, 0 for review, 0 staying.
+
+      """
+  })
+}
+
 test "files can swap names, with each other or with folders" with scenarios {
   with_trees("a=A b=B c=C d/index=D", "a=B b=A c/index=C d=D", "a b c d/index", () => {
     expect run_command("apply old new eu").exit_code == 0
