@@ -1604,3 +1604,44 @@ test "the help shows --put" with scenarios {
       .contains("--put FROM=TO")
   })
 }
+
+// Each page of an API manual has a title of its own, and quotes a line of the source.
+data ApiPage { is_html: Bool, old_line: Line, new_line: Line, history: ApiHistory }
+type Line = Int where 0 <= it <= 4
+type ApiHistory = kept | dropped | renamed | added
+type ApiPages = List<ApiPage> where 2 <= it.size <= 8
+
+fn ApiPage.path(self, name: Str) -> Text {
+  name + if @is_html { ".html" } else { ".md" }
+}
+
+fn ApiPage.text(self, title: Str, line: Line) -> Text {
+  heading = if @is_html { "<title>{title}</title>" } else { "# {title}" }
+  "{heading}\n{words("template", 60)}{words("line{line}x", 8)}"
+}
+
+test "a page that keeps its title and its template stays, whatever becomes of its neighbors" (
+  pages: ApiPages,
+) with scenarios {
+  with_trees("readme=R", "readme=R", "readme", () => {
+    for i, page in pages {
+      path = page.path("p{i}")
+      if page.history is not :added {
+        write_file("old/{path}", page.text("f{i}", page.old_line))
+        write_file("eu/{path}", path)
+      }
+
+      if page.history is not :dropped {
+        new_path = if page.history is :renamed { page.path("renamed{i}") } else { copy path }
+        write_file("new/{new_path}", page.text("f{i}", page.new_line))
+      }
+    }
+
+    expect run_command("apply old new eu").exit_code == 0
+    for i, page in pages {
+      if page.history is :kept {
+        expect read_file("eu/{page.path("p{i}")}") == page.path("p{i}")
+      }
+    }
+  })
+}
