@@ -378,7 +378,9 @@ fn Study.family_of(self, source: Size) -> Family {
     return @family(source, Legacy { total: legacy.total, parts }, [], [])
   }
 
-  @family(source, legacy, own_heirs, if legacy.parts.is_empty() { contested } else { [] })
+  if not legacy.parts.is_empty() { return @family(source, legacy, [], []) }
+  titled = content.paths.filter(path => @tenures.titled.has(path))
+  @family(source, legacy, own_heirs, contested + titled)
 }
 
 // Whether a page is protected, and the new file at its path is closest to another old content,

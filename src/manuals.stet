@@ -8,17 +8,19 @@ pub data Content { paths: List<Text>, fingerprint: Fingerprint }
 // A position is that of a content in `contents`.
 pub type Manual {
   pub readonly contents: List<Content> = [],
+  pub readonly titles: Map<Text, Text> = Map(),
   positions: Map<Digest, Size> = Map(),
   positions_by_path: Map<Text, Size> = Map(),
 }
 
 pub fn Manual.new() -> Manual { Manual {} }
 
-pub fn Manual.add(edit self, path: Str, take fingerprint: Fingerprint) {
+pub fn Manual.add(edit self, path: Str, take fingerprint: Fingerprint, take title: Text? = none) {
   position: Size = @positions.get_or_insert(fingerprint.digest, @contents.size)
   if position == @contents.size { @contents.push(Content { paths: [], fingerprint }) }
   @contents[position].paths.push(path)
   @positions_by_path[path] = position
+  if title is some(text) { @titles[path] = text }
 }
 
 pub fn Manual.position_at(self, path: Str) -> Size? { @positions_by_path.get(path) }

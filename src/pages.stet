@@ -19,7 +19,7 @@ pub fn mend_links(
   files = placements.filter(entry => kinds.get(entry.from) is some(kind) and kind is not :folder)
   layout = Layout(io.real_path(top_path), files, change.fates)
   pages = files
-    .filter(file => kinds[file.from] is :file and is_page_name(file.from))
+    .filter(file => kinds[file.from] is :file and names.is_page(file.from))
     .filter_map(file => Move { from: file.from, to: try file.destination() })
     .sorted_by(page => system.raw_name_bytes(page.to))
 
@@ -38,8 +38,6 @@ pub fn mend_links(
 
   (all, warnings)
 }
-
-fn is_page_name(path: Str) -> Bool { path.ends_with(".md") or path.ends_with(".html") }
 
 type Reading = read(Mending) | unreadable(reason: Text)
 

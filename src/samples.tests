@@ -1,6 +1,7 @@
 // Small manuals for tests.
 import ./fingerprints
 import ./manuals { Manual }
+import ./titles
 
 // Each letter stands for a paragraph of twenty words that no other paragraph has.
 pub fn prose(letters: Str) -> Text {
@@ -20,8 +21,10 @@ pub fn pages(files: Str) -> List<(Text, Text)> {
   })
 }
 
-pub fn manual(files: Str) -> Manual {
+pub fn manual(files: Str) -> Manual { manual_of(pages(files)) }
+
+pub fn manual_of(files: [(Text, Text)]) -> Manual {
   var made = Manual.new()
-  for (path, text) in pages(files) { made.add(path, fingerprints.of(text)) }
+  for (path, text) in files { made.add(path, fingerprints.of(text), titles.of(path, text)) }
   made
 }

@@ -1,8 +1,10 @@
 import ./samples { manual }
 
+fn fates(before: Str, after: Str) -> Text { fates_between(manual(before), manual(after)) }
+
 // Returns each old file's fate, as "old>new" if it was traced.
-fn fates(before: Str, after: Str) -> Text {
-  learn(manual(before), manual(after)).fates
+fn fates_between(before: Manual, after: Manual) -> Text {
+  learn(before, after).fates
     .map((path, fate) => match fate {
       :traced(to) => "{path}>{to}"
       :split(parts) => "{path}:split({parts.join(" ")})"
@@ -361,4 +363,40 @@ test "a page that's still whole in its place, and nowhere else, never gives way 
     // Nor is it taken out of the translation, unless another page has its path.
     expect change.fates[path] is :traced(_) or change.fates.any((_, fate) => fate == :traced(path))
   }
+}
+
+// Each word is a page, its title and its paragraphs, as in "a.md:Add=ABC".
+fn with_titles(files: Str) -> Manual {
+  samples.manual_of(samples.pages(files).map(((name, text)) => {
+    (path, some(title)) = name.cut(':') else panic("a page has a title")
+    ("{path}", "# {title}\n{text}")
+  }))
+}
+
+fn titled_fates(before: Str, after: Str) -> Text {
+  fates_between(with_titles(before), with_titles(after))
+}
+
+// Beside these, the template counts for next to nothing.
+const template_pages = "c.md:c=TUVWC d.md:d=TUVWD e.md:e=TUVWE"
+
+// Returns the fates of a.md and b.md.
+fn template_fates(before: Str, after: Str) -> Text {
+  titled_fates("{before} {template_pages}", "{after} {template_pages}").cut_text(" c.md>").0
+}
+
+test "a title only keeps a page in place if it's the page's own, and the text is mostly the same" {
+  before = "a.md:a=TUVWA b.md:b=TUVWB"
+  expect template_fates(before, "b.md:b=TUVWA") == "a.md:merged(b.md) b.md>b.md"
+  expect template_fates(before, "b.md:b=TUVWA x.md:x=TUVWB") == "a.md:merged(b.md) b.md>b.md"
+
+  after = each("b.md:z=TUVWA", "b.md:b=TUVWA x.md:b=X", "b.md:b=TUVWAZ", "b.md:b=TUVA")
+  expect template_fates(before, after) == "a.md>b.md b.md:dropped"
+  expect template_fates("{before} x.md:b=X", "b.md:b=TUVWA") == "a.md>b.md b.md:dropped"
+}
+
+test "a page that keeps its title may still be split, and then no other takes its path" {
+  expect titled_fates("a.md:a=ABCDEFGHI", "a.md:a=ABCDEFG x.md:x=HI") == "a.md:split(a.md x.md)"
+  expect template_fates("a.md:a=TUVWA b.md:b=TUVWBF", "b.md:b=TUVWAF x.md:x=B")
+    == "a.md:merged(b.md) b.md:split(b.md x.md)"
 }

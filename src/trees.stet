@@ -7,6 +7,7 @@ import ./fingerprints { Fingerprint, Fingerprinter }
 import ./legs { Access }
 import ./manuals { Manual }
 import ./names
+import ./titles
 
 // A repository's own folder only makes sense whole, so it's never entered.
 fn is_repository(path: Str) -> Bool { names.ending(path, 1) is ".git" | ".hg" | ".svn" }
@@ -20,10 +21,20 @@ pub fn read_original(path: Path) -> Manual {
   top = io.Folder.open_to_read(path)
   files =
     walk(top).filter(entry => entry.stat.kind is not :folder and not is_repository(entry.name))
-  found = cores.map(files, file => fingerprint(top, file))
+  found = cores.map(files, file => examine(top, file))
   var manual = Manual()
-  for position, print in take found { manual.add(files[position].name, print) }
+  for position, (print, title) in take found { manual.add(files[position].name, print, title) }
   manual
+}
+
+// Only a page has a title, and no other file has to fit in memory.
+fn examine(top: io.Folder, entry: io.Entry) -> (Fingerprint, Text?) {
+  if entry.stat.kind is not :file or not names.is_page(entry.name) {
+    return (fingerprint(top, entry), none)
+  }
+
+  contents = top.read(entry.name)
+  (fingerprints.of(contents), titles.of(entry.name, contents))
 }
 
 fn fingerprint(top: io.Folder, entry: io.Entry) -> Fingerprint {

@@ -1,0 +1,40 @@
+// Reads the title of a page of the original.
+import html
+import system
+
+const line_ends = ascii_set("\r\n")
+
+// Spacing doesn't count, and a blank title is none.
+pub fn of(path: Str, contents: [u8]) -> Text? {
+  page = system.decode_file_name(contents)  // This keeps apart the bytes that aren't UTF-8.
+  written = if path.ends_with(".md") {
+    try first_heading(page)
+  } else if path.ends_with(".html") {
+    try title_element(page)
+  } else {
+    return none
+  }
+
+  if written.is_blank() { none } else { written.words().list().join(" ") }
+}
+
+fn first_heading(page: Str) -> Text? {
+  for line in page.trim_prefix("\u{feff}").split_in(line_ends) {
+    if line.strip_prefix("# ") is some(rest) { return rest }
+  }
+
+  none
+}
+
+fn title_element(page: Str) -> Text? {
+  var is_in_title = false
+  for token in html.tokenizer(page) {
+    if is_in_title {
+      return if token is :text(text) { text } else { none }
+    }
+
+    is_in_title = token is :start(tag) and tag.name == "title"
+  }
+
+  none
+}
