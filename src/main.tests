@@ -246,6 +246,54 @@ test "renumbered chapters follow, though they're mostly their template" with sce
   })
 }
 
+test "a small page doesn't replace one that absorbed it and was split or shortened" with scenarios {
+  with_trees("", "", "guide/install.md guide/proxy.md mail/setup.md mail/spam.md", () => {
+    write_files([
+      ("old/guide/install.md", words("install", 60)),
+      ("old/guide/proxy.md", words("proxy", 10)),
+      ("new/guide/install.md", words("install", 42) + words("proxy", 10)),
+      ("new/guide/upgrade.md", words("install", 60, first: 43)),
+      ("old/mail/setup.md", words("mail", 60)),
+      ("old/mail/spam.md", words("spam", 10)),
+      ("new/mail/setup.md", words("mail", 25) + words("spam", 10)),
+    ])
+    expect run_command("plan old new eu").stdout == """
+      For review, in _review/1/:
+        guide/install.md: split into guide/install.md, guide/upgrade.md
+        guide/proxy.md: merged into guide/install.md
+        mail/spam.md: merged into mail/setup.md
+
+      0 following, 3 for review, 1 staying.
+
+      """
+  })
+}
+
+test "a small page doesn't replace one that absorbed it and has a copy" with scenarios {
+  pages = "guide/install.md guide/proxy.md guide/tour.md mail/setup.md mail/spam.md print/setup.md"
+  with_trees("guide/tour.md=T", "guide/tour.md=T", pages, () => {
+    write_files([
+      ("old/guide/install.md", words("install", 60)),
+      ("old/guide/proxy.md", words("proxy", 10)),
+      ("new/guide/install.md", words("install", 60) + words("proxy", 10)),
+      ("new/legacy/install.md", words("install", 60)),
+      ("old/mail/setup.md", words("mail", 60)),
+      ("old/print/setup.md", words("mail", 60)),
+      ("old/mail/spam.md", words("spam", 10)),
+      ("new/print/setup.md", words("mail", 60)),
+      ("new/mail/setup.md", words("mail", 60) + words("spam", 10)),
+    ])
+    expect run_command("plan old new eu").stdout == """
+      For review, in _review/1/:
+        guide/proxy.md: merged into guide/install.md
+        mail/spam.md: merged into mail/setup.md
+
+      0 following, 2 for review, 4 staying.
+
+      """
+  })
+}
+
 test "files can swap names, with each other or with folders" with scenarios {
   with_trees("a=A b=B c=C d/index=D", "a=B b=A c/index=C d=D", "a b c d/index", () => {
     expect run_command("apply old new eu").exit_code == 0
