@@ -400,3 +400,68 @@ test "a page that keeps its title may still be split, and then no other takes it
   expect template_fates("a.md:a=TUVWA b.md:b=TUVWBF", "b.md:b=TUVWAF x.md:x=B")
     == "a.md:merged(b.md) b.md:split(b.md x.md)"
 }
+
+// All that may happen to a page besides taking in a smaller one. Its first two paragraphs stay.
+type Host = plain | copied | twinned
+type Remainder = List<Landing> where it.size <= 12
+data Merger { host: Host, rest: Remainder, has_folder_moved: Bool, has_footer: Bool }
+
+// Returns both versions, with `small` in the old one and pasted into the new one.
+fn Merger.versions(self, small: Str, text: Str) -> (Manual, Manual) {
+  (folder, footer) =
+    (if @has_folder_moved { "h" } else { "g" }, if @has_footer { "fg" } else { "" })
+  var whole = "ab", parts: Map<Text, Text> = Map.of_pairs([("a", "ab")])
+  for i, landing in @rest {
+    paragraph = Char(u8(Int('A') + i))
+    whole.push_char(paragraph)
+    if landing is not :deleted { parts.get_or_insert(landing.name, "").push_char(paragraph) }
+  }
+
+  parts["a"].add(text)
+  var before = "g/1=1{footer} g/2=2{footer} g/a={whole}{footer}"
+  var after = "{folder}/1=1{footer} {folder}/2=2{footer}"
+  for name, part in parts { after.add(" {folder}/{name}={part}{footer}") }
+  if not small.is_empty() { before.add(" {small}={text}{footer}") }
+  if @host is :twinned { before.add(" copy/a={whole}{footer}") }
+  if @host is not :plain { after.add(" copy/a={whole}{footer}") }
+  (manual(before), manual(after))
+}
+
+test "whatever else happens to a page, a small one that it absorbs is merged, and changes nothing" (
+  merger: Merger,
+  has_same_name: Bool,
+) {
+  small = if has_same_name { "misc/a" } else { "g/small" }
+  (before, after) = merger.versions(small, "s")
+  (plain_before, plain_after) = merger.versions("", "s")
+  (change, plain) = (learn(before, after), learn(plain_before, plain_after))
+  expect change.fates[small] == :merged([if merger.has_folder_moved { "h/a" } else { "g/a" }])
+  for path, fate in plain.fates { expect change.fates[path] == fate }
+  expect change.rewritten == plain.rewritten
+}
+
+// Each old page has paragraphs of its own, and each of those goes to any of four new files.
+type Pieces = List<Set<Spot>> where 1 <= it.size <= 5
+type Spot = a | b | c | x
+
+test "a page never leaves its place for a file that took more text from another" (
+  pages: [Pieces; 3],
+) {
+  var before = "", after = Map<Text, Text>()
+  for i, pieces in pages {
+    before.add(" {Spot.all[i].name}=")
+    for j, spots in pieces {
+      paragraph = Char(u8(Int('A') + 5 * i + j))
+      before.push_char(paragraph)
+      for spot in spots { after.get_or_insert(spot.name, "").push_char(paragraph) }
+    }
+  }
+
+  change = learn(manual(before), manual(after.map((path, text) => "{path}={text}").join(" ")))
+  for i, pieces in pages {
+    :traced(to) = change.fates[Spot.all[i].name] else continue
+    spot = Spot.from_name(to) else panic("a new file is a spot")
+    gifts = pages.map(giver => giver.count(spots => spots.has(spot)))
+    expect spot == Spot.all[i] or gifts[i] == gifts.max()
+  }
+}
