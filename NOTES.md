@@ -20,6 +20,7 @@ None.
 14. Without `--put`, every answer is as it was before there was such an option.
 15. A page that's still recognized at its own path, and has no exact copy elsewhere in AFTER, is never replaced by the translation of another page that's still recognized at its own.
 16. If a path has the same title in both versions, no other page in either has that title, and the old and new file each have three quarters of the other's phrases, the page stays or is held as split. No other translation takes its path.
+17. A page never leaves its own place for a merged page that took more text from another.
 
 ## Other rules
 Tracing
@@ -31,6 +32,7 @@ Tracing
 - Identical files are told apart by their folders' moves, and then by how their paths end. An empty file is only matched by its path.
 - A file of which less than a fifth is found in new or edited files counts as rewritten if an unexplained new file stands where its folder went, or at its old path. Otherwise it was dropped.
 - Of merged pages, the one that gave the most text follows, and the others are gathered for review. In a merge of equals, only a page that kept its place follows.
+- The page that gave the most may itself have been split, shortened, copied or left unchanged. A smaller page is then held as merged, unless the merged page is at its old path, or is where its folder went and the larger page doesn't stand there. Two lookalikes aren't a merge: a fifth of what the larger gave has to be text that the smaller never had. A page that wasn't at that path, such as a one-page edition, doesn't count if shorter files had most of what it gave.
 - If a folder is archived and also moved, the translation follows the archive, if that has the exact text or the longer match of paths.
 
 Extras

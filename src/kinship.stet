@@ -9,7 +9,8 @@ pub data Kinship { families: List<Family>, tenures: Tenures }
 
 // Old files that were identical, and the new files that may be one of them. `is_intact` says that
 // they're all still there, unchanged. `stayers` are the members that keep their paths in any case.
-// `remains` says where the text went, for a member that's left without a successor.
+// `remains` says where the text went, for a member that's left without a successor. `mergers` are
+// the new files that would be smaller pages' successors, had they not taken more from this family.
 pub data Family {
   members: List<Text>,
   is_blank: Bool,
@@ -17,6 +18,7 @@ pub data Family {
   stayers: List<Text>,
   successors: List<Text>,
   remains: Remains,
+  mergers: List<Text>,
 }
 
 pub fn Family.is_found(self) -> Bool {
@@ -180,22 +182,40 @@ fn Evidence.split_behind_editions(self, source: Size) -> Legacy? {
 // An edition is a giant that has most of what its version has of this text, though shorter files
 // have nearly all of that too. Unlike an edited page that's quoted, it also has other pages' text.
 fn Evidence.editions(self, version: PhraseIndex, phrases: [Phrase]) -> List<Size> {
-  var present = 0, shares = Map<Size, Int>(), unrepeated = Map<Size, Int>()
-  for phrase in phrases {
-    holders = version.find(phrase)
-    shortest = holders.min_by(holder => version.length(holder.content)) else continue
-    worth = weight(@before.find(phrase).size)
-    present += worth
-    unrepeated.get_or_insert(shortest.content, 0) += worth
-    for holder in holders { shares.get_or_insert(holder.content, 0) += worth }
-  }
-
-  shares.keys().filter(content => {
+  holdings = @holdings(version, phrases)
+  holdings.shares.keys().filter(content => {
     version.giants.has(content)
-      and 2 * shares[content] > present
-      and (unrepeated.get(content) else 0) * split_fraction < shares[content]
+      and 2 * holdings.shares[content] > holdings.present
+      and holdings.unrepeated_in(content) * split_fraction < holdings.shares[content]
       and @has_other_text(version.contents[content], Set.of(phrases))
   })
+}
+
+// How much of some text is `present` in a version, how much each content has, and how much of that
+// no shorter one has.
+type Holdings {
+  present: Int = 0,
+  shares: Map<Size, Int> = Map(),
+  unrepeated: Map<Size, Int> = Map(),
+}
+
+fn Holdings.unrepeated_in(self, content: Size) -> Int { @unrepeated.get(content) else 0 }
+
+fn Evidence.holdings(self, version: PhraseIndex, phrases: [Phrase]) -> Holdings {
+  var found = Holdings {}
+  for phrase in phrases {
+    holders = version.find(phrase)
+    if holders.is_empty() { continue }
+    worth = weight(@before.find(phrase).size)
+    if worth == 0 { continue }
+
+    shortest = holders.min_by(holder => version.length(holder.content)) else panic("there's one")
+    found.present += worth
+    found.unrepeated.get_or_insert(shortest.content, 0) += worth
+    for holder in holders { found.shares.get_or_insert(holder.content, 0) += worth }
+  }
+
+  found
 }
 
 // Whether a content has text besides these phrases that a few other files have, in either version.
@@ -297,13 +317,60 @@ fn Evidence.parts_beside(self, phrases: [Phrase], own: Size) -> List<Size> {
   if left * split_fraction >= total { parts.keys() + [own] } else { [] }
 }
 
+// Returns each old content and heir of it that took more text from another, with that other one.
+// A content never loses the heir that's at its own path.
+fn Evidence.losses(self, before: Manual, legacies: [Legacy]) -> Map<(Size, Size), Size> {
+  var claimants = Map<Size, List<Size>>()
+  for source, legacy in legacies {
+    for heir, _ in legacy.heirs { claimants.get_or_insert(heir, []).push(source) }
+  }
+
+  found = parallel.map(claimants.keys(), heir => {
+    paths = @after.contents[heir].paths
+    predecessors = Set.of(paths.filter_map(path => before.position_at(path)))
+    movers = claimants[heir].filter(source => not predecessors.has(source))
+    if movers.is_empty() { return [] }
+
+    giver = @main_giver(heir, predecessors) else return []
+    movers
+      .filter(source => @is_outweighed(source, heir, legacies[source].heirs[heir], giver))
+      .map(source => ((source, heir), giver.content))
+  })
+
+  Map.of_pairs(found.flatten())
+}
+
+// `was_in_place` says that the old content had the path of the new one that it gave to.
+data Giver { content: Size, share: Int, was_in_place: Bool }
+
+// Any old content counts, even one that was split or copied. But an edition has all that its pages
+// gave, so one that wasn't in that place only counts if most of its share is in no shorter file.
+fn Evidence.main_giver(self, heir: Size, predecessors: Set<Size>) -> Giver? {
+  holdings = @holdings(@before, @after.contents[heir].fingerprint.phrases)
+  holdings.shares
+    .map((content, share) => Giver { content, share, was_in_place: predecessors.has(content) })
+    .filter(giver => giver.was_in_place or 2 * holdings.unrepeated_in(giver.content) > giver.share)
+    .max_by(giver => (giver.share, giver.was_in_place))
+}
+
+// A tie goes to a giver that was in place. Lookalikes gave nearly the same text, which is no merge.
+fn Evidence.is_outweighed(self, source: Size, heir: Size, share: Int, giver: Giver) -> Bool {
+  if giver.share < share or (giver.share == share and not giver.was_in_place) { return false }
+
+  common = @before.contents[source].fingerprint.phrases
+    .filter(phrase => @before.contents[giver.content].fingerprint.has(phrase))
+    .filter(phrase => @after.contents[heir].fingerprint.has(phrase))
+    .sum(phrase => weight(@before.find(phrase).size))
+  (giver.share - common) * split_fraction >= giver.share
+}
+
 // For each heir, returns the old content that gave it the most text, or none if there's a tie.
 // Between equal givers, the one that had less else to say is the closer relative.
-fn main_sources(legacies: [Legacy], competes: fn(Size) -> Bool) -> Map<Size, Size?> {
+fn main_sources(legacies: [Legacy], competes: fn(Size, Size) -> Bool) -> Map<Size, Size?> {
   var best_ranks = Map<Size, (Int, Int)>(), sources = Map<Size, Size?>()
   for source, legacy in legacies {
-    if not competes(source) { continue }
     for heir, share in legacy.heirs {
+      if not competes(source, heir) { continue }
       rank = (share, -legacy.total)
       edit best = best_ranks.get_or_insert(heir, (0, 0))
       if rank < best { continue }
@@ -316,7 +383,8 @@ fn main_sources(legacies: [Legacy], competes: fn(Size) -> Bool) -> Map<Size, Siz
 }
 
 // All that's known of each old content. `copies` has the exact copies that its pages may follow,
-// and `is_settled` says that they're all recognized at their own paths.
+// and `is_settled` says that they're all recognized at their own paths. Its `mergers` are the heirs
+// that others lost to it, and that nothing else has a claim to.
 type Study {
   before: read Manual,
   after: read Manual,
@@ -325,7 +393,9 @@ type Study {
   copies: [List<Text>],
   is_settled: [Bool],
   legacies: [Legacy],
+  losses: Map<(Size, Size), Size>,
   sources: Map<Size, Size?>,
+  mergers: Map<Size, Set<Size>>,
 }
 
 pub fn study(before: Manual, after: Manual) -> Kinship {
@@ -338,17 +408,38 @@ pub fn study(before: Manual, after: Manual) -> Kinship {
 
   tenures = Tenures(before, after, Set.of(recognized.flatten()))
   copies = before.contents.map(content => tenures.open_to(content.paths, after.copies_of(content)))
-  is_settled =
-    before.contents.map(content => { content.paths.all(path => tenures.recognized.has(path)) })
+  is_settled = before.contents.map(content => tenures.recognized.has_all(Set.of(content.paths)))
 
   legacies = parallel.map(before.contents, content => {
     is_untouched = after.copies_of(content) == content.paths
     if is_untouched { Legacy {} } else { evidence.legacy(content.fingerprint.phrases) }
   })
 
+  losses = evidence.losses(before, legacies)
+
   // A content that survives as it was only gets the heirs that no other has a claim to.
-  sources = main_sources(legacies, source => copies[source].is_empty())
-  found = Study { before, after, evidence, tenures, copies, is_settled, legacies, sources }
+  sources = main_sources(legacies, (source, heir) => {
+    copies[source].is_empty() and not losses.has((source, heir))
+  })
+
+  var mergers = Map<Size, Set<Size>>()
+  for (_, heir), giver in losses {
+    if not sources.has(heir) { mergers.get_or_insert(giver, Set()).add(heir) }
+  }
+
+  found = Study {
+    before,
+    after,
+    evidence,
+    tenures,
+    copies,
+    is_settled,
+    legacies,
+    losses,
+    sources,
+    mergers,
+  }
+
   families = parallel.filled_by(legacies.size, source => found.family_of(source))
   Kinship { families, tenures }
 }
@@ -372,7 +463,10 @@ fn Study.family_of(self, source: Size) -> Family {
   }
 
   legacy = @legacies[source]
-  own_heirs = legacy.heirs.keys().filter(heir => not @sources.has(heir) or @sources[heir] == source)
+  own_heirs = legacy.heirs.keys().filter(heir => {
+    not @losses.has((source, heir)) and (not @sources.has(heir) or @sources[heir] == source)
+  })
+
   parts = @evidence.hidden_parts(phrases, legacy, own_heirs)
   if not parts.is_empty() {
     return @family(source, Legacy { total: legacy.total, parts }, [], [])
@@ -420,7 +514,8 @@ fn Study.family(
 
   is_blank = content.fingerprint.digest == fingerprints.empty_digest
   is_intact = Set.of(copies).has_all(Set.of(members))
-  Family { members, is_blank, is_intact, stayers, successors: copies + edited, remains }
+  mergers = if @mergers.get(source) is some(heirs) { paths_of(heirs.keys(), @after) } else { [] }
+  Family { members, is_blank, is_intact, stayers, successors: copies + edited, remains, mergers }
 }
 
 fn paths_of(contents: [Size], manual: Manual) -> List<Text> {

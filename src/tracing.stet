@@ -146,11 +146,23 @@ fn Pairs.match_lookalikes(edit self, families: [Family]) {
 // A page that stands where it would be is the one that the others were merged into, or the one
 // that lost much of its text to an edit.
 fn Pairs.match_remains(edit self, families: [Family]) {
-  moves = @folder_moves()
+  // The pages that went into a merger have a say, since they may be all that's in their folder.
+  mergers = Set.of(families.flat_map(family => family.mergers))
+  moves = folder_moves.learn(trails_of(@fates(families)).filter(trail => {
+    @new_paths.has(trail.from) or trail.to.any(path => mergers.has(path))
+  }))
+
+  // No page goes with its folder to a merger that stands in its main giver's place.
+  homes = Set.of(families.flat_map(family => {
+    places = Set.of(family.members + family.members.map(path => moves.predict(path)))
+    family.mergers.filter(path => places.has(path))
+  }))
+
   var moved = List<Text>(), unmoved = List<Text>(), targets = Set<Text>()
   for family in families {
     places = match (@leftover_fate(family), family.remains) {
-      (:merged(into), _) => Set.of(into)
+      (:merged(into), _) =>
+        Set.of(into.filter(path => not homes.has(path) or family.members.has(path)))
       (:split(_), :eroded(main, _)) => Set.of(main)
       else => continue
     }
@@ -175,6 +187,10 @@ fn Pairs.match_rewrites(edit self, families: [Family], new_paths: [Text]) -> Set
     if not family.is_blank { spoken_for.extend(family.successors) }
     if fate is :dropped {
       vanished.extend(family.members.filter(path => not @new_paths.has(path)))
+
+      // The smaller pages that its file took in don't explain that file away.
+      @match_by(family.members, family.mergers, path => moves.predict(path), path => path)
+      @match_by(family.members, family.mergers, path => path, path => path)
     }
   }
 

@@ -406,7 +406,7 @@ type Host = plain | copied | twinned
 type Remainder = List<Landing> where it.size <= 12
 data Merger { host: Host, rest: Remainder, has_folder_moved: Bool, has_footer: Bool }
 
-// Returns both versions, with `small` in the old one and pasted into the new one.
+// Returns both versions. The host gains the paragraph "s", and `small` held `text` and is gone.
 fn Merger.versions(self, small: Str, text: Str) -> (Manual, Manual) {
   (folder, footer) =
     (if @has_folder_moved { "h" } else { "g" }, if @has_footer { "fg" } else { "" })
@@ -417,11 +417,10 @@ fn Merger.versions(self, small: Str, text: Str) -> (Manual, Manual) {
     if landing is not :deleted { parts.get_or_insert(landing.name, "").push_char(paragraph) }
   }
 
-  parts["a"].add(text)
-  var before = "g/1=1{footer} g/2=2{footer} g/a={whole}{footer}"
+  parts["a"].add("s")
+  var before = "g/1=1{footer} g/2=2{footer} g/a={whole}{footer} {small}={text}{footer}"
   var after = "{folder}/1=1{footer} {folder}/2=2{footer}"
   for name, part in parts { after.add(" {folder}/{name}={part}{footer}") }
-  if not small.is_empty() { before.add(" {small}={text}{footer}") }
   if @host is :twinned { before.add(" copy/a={whole}{footer}") }
   if @host is not :plain { after.add(" copy/a={whole}{footer}") }
   (manual(before), manual(after))
@@ -433,10 +432,10 @@ test "whatever else happens to a page, a small one that it absorbs is merged, an
 ) {
   small = if has_same_name { "misc/a" } else { "g/small" }
   (before, after) = merger.versions(small, "s")
-  (plain_before, plain_after) = merger.versions("", "s")
+  (plain_before, plain_after) = merger.versions(small, "t")
   (change, plain) = (learn(before, after), learn(plain_before, plain_after))
   expect change.fates[small] == :merged([if merger.has_folder_moved { "h/a" } else { "g/a" }])
-  for path, fate in plain.fates { expect change.fates[path] == fate }
+  for path, fate in plain.fates { expect path == small or change.fates[path] == fate }
   expect change.rewritten == plain.rewritten
 }
 
@@ -464,4 +463,26 @@ test "a page never leaves its place for a file that took more text from another"
     gifts = pages.map(giver => giver.count(spots => spots.has(spot)))
     expect spot == Spot.all[i] or gifts[i] == gifts.max()
   }
+}
+
+test "a small page that keeps its place follows, though it takes in more of a split one" {
+  expect fates("a=ABCDE b=F", "a=ABC b=FDE") == "a:split(a b) b>b"
+  expect fates("g/a=ABCDE g/b=F", "h/a=ABC h/b=FDE") == "g/a:split(h/a h/b) g/b>h/b"
+  expect fates("g/a=ABCDE g/b=F", "g/a=ABC g/c=FDE") == "g/a:split(g/a g/c) g/b:merged(g/c)"
+}
+
+test "in a merge of equals, the page that kept its place stays even if it was copied" {
+  expect fates("a=A b=B", "a=AB old=A") == "a>a b:merged(a)"
+}
+
+test "a page that's dropped doesn't become a new edition of pages that stayed" {
+  expect fates("a=ABC b=D", "a=ABC all=ABCD") == "a>a b:merged(all)"
+}
+
+test "neither an edition nor a lookalike counts as giving more to a merged or edited page" {
+  expect fates("a=AB b=C c=D d=E all=ABCDEFG", "m=ABCDE all=ABCDEFG")
+    == "a>m all>all b:merged(m) c:merged(m) d:merged(m)"
+
+  shared = "ABCDEFGHIJKLMNOPQRST"
+  expect fates("s={shared}s d={shared}d", "v1={shared}s s={shared}sz") == "d>s s>v1"
 }
