@@ -1180,6 +1180,46 @@ test "the patch is the same before and after the job, and no page is changed" wi
   })
 }
 
+test "links are mended where CommonMark shows them, and not in its code" with scenarios {
+  with_trees("faq.md=F tour.md=T", "help/faq.md=F tour.md=T", "faq.md tour.md", () => {
+    write_translation([
+      ("a.md", "Ikus [eskuliburuaren\n3. kapitulua](faq.md).\n\nEz da [esteka\n1. hau](faq.md).\n"),
+      ("b.md", "<!--\n```\n-->\n\n[Galderak](faq.md)\n\n```\n[kodea](faq.md)\n```\n"),
+      ("c.md", "<pre>\n~~~~~~\n</pre>\n\n[Galderak](faq.md)\n"),
+      ("d.md", "> <a class=\"oharra\"\n>   href=\"faq.md\">Galderak</a>\n"),
+      ("e.md", "- item\n  ```\n  code\n- [Galderak](faq.md)\n"),
+    ])
+    expect run_command("links old new eu").stdout == """
+      --- a/a.md
+      +++ b/a.md
+      @@ -2 +2 @@
+      -3. kapitulua](faq.md).
+      +3. kapitulua](help/faq.md).
+      --- a/b.md
+      +++ b/b.md
+      @@ -5 +5 @@
+      -[Galderak](faq.md)
+      +[Galderak](help/faq.md)
+      --- a/c.md
+      +++ b/c.md
+      @@ -5 +5 @@
+      -[Galderak](faq.md)
+      +[Galderak](help/faq.md)
+      --- a/d.md
+      +++ b/d.md
+      @@ -2 +2 @@
+      ->   href="faq.md">Galderak</a>
+      +>   href="help/faq.md">Galderak</a>
+      --- a/e.md
+      +++ b/e.md
+      @@ -4 +4 @@
+      -- [Galderak](faq.md)
+      +- [Galderak](help/faq.md)
+
+      """
+  })
+}
+
 test "the next job's patch takes the last one's place" with scenarios {
   with_linked_manual(() => {
     write_original("newer", "index.md=I use/start.md=A use/tour.md=B help/faq.md=C news.md=N")
