@@ -84,3 +84,76 @@ test "whatever the page, its targets are in order, and each is within a line" (
     }
   }
 }
+
+// Pages are drawn as blocks inside quotes and list items, so it's known what CommonMark shows.
+// Each % is a target that it shows, and "code" is one that it doesn't.
+table Block        | text: Str {
+  plain            | "[a](%)"
+  ordinal          | "[a\n3. b](%)"
+  empty_bullet     | "[a\n*\nb](%)"
+  deep_bullet      | "[a\n    - b](%)"
+  deep_fence       | "a\n    ~~~\n    [b](%)"
+  deep_quote       | "[a\n    > b](%)"
+  hashes           | "[a\n####### b](%)"
+  wrapped_tag      | "a <img alt='b'\nsrc='%'>"
+  wrapped_target   | "[a](\n%\n'b')"
+  wrapped_label    | "[a\nb]:\n%"
+  bar              | "[a\n| b](%)"
+  lone_tag         | "[a\n<b>\nc](%)"
+  underlined       | "`a\n===\n[b](%) `"
+  rule             | "`a\n***\n[b](%) `"
+  first_item       | "[a\n1. b](code)\n\n<hr>"
+  fenced           | "```\n[a](code)\n\n<a href='code'>\n```"
+  unclosed_in_item | "1) a\n   ```\n   [b](code)\n2) [c](%)\n\n<hr>"
+  comment          | "<!--\n```\n-->\n[a](%)"
+  pre              | "<PRE>\n~~~\n\n<a\n\nhref='%'>\n</pre>"
+  div              | "<div>\n```\n`<a href='%'>`"
+  html_after_text  | "`a\n<table><img src='%'>`"
+  instruction      | "<?a\n\n```\n?>\n[b](%)"
+}
+
+table Container  | first: Str | rest: Str {
+  quote          | "> "       | "> "
+  indented_quote | "  > "     | " > "
+  bullet         | "- "       | "  "
+  wide_bullet    | "+   "     | "    "
+  number         | "10. "     | "    "
+}
+
+table LineEnd | text: Str {
+  lf          | "\n"
+  crlf        | "\r\n"
+  cr          | "\r"
+}
+
+type Containers = List<Container> where it.size <= 3
+type Blocks = List<Block> where 1 <= it.size <= 3
+
+// The first line of a list item is text, so that its bullet can't be read as anything else.
+fn Container.around(self, text: Str) -> Text {
+  "{@first}a\n" + "\n{text}".split('\n').map(line => "{@rest}{line}").join("\n")
+}
+
+test "whatever the blocks and however they're nested, the links are those that CommonMark shows" (
+  sections: List<(Containers, Blocks)>,
+  line_end: LineEnd,
+) {
+  var drawn = ""
+  for (containers, blocks) in sections {
+    var section = blocks.map(block => "{block.text}").join("\n\n")
+    for container in containers { section = container.around(section) }
+    drawn.add("{section}\n\n# Next\n")
+  }
+
+  var page = "", shown = List<Text>()
+  for i, piece in drawn.split('%').list() {
+    if i > 0 {
+      shown.push("{i}.md")
+      page.add("{i}.md")
+    }
+
+    page.add(piece.replace("\n", line_end.text))
+  }
+
+  expect found_in(page) == shown.join("|")
+}
