@@ -21,6 +21,7 @@ None.
 15. A page that's still recognized at its own path, and has no exact copy elsewhere in AFTER, is never replaced by the translation of another page that's still recognized at its own.
 16. If a path has the same title in both versions, no other page in either has that title, and the old and new file each have three quarters of the other's phrases, the page stays or is held as split. No other translation takes its path.
 17. A page never leaves its own place for a merged page that took more text from another.
+18. Every link that CommonMark shows is found, unless README.md lists its form as missed.
 
 ## Other rules
 Tracing
@@ -61,7 +62,7 @@ The report
 Links
 - A file's old name makes it a page, since its contents aren't converted. So `a.md` is read as Markdown even if it becomes `a.rst`, and `a.txt` isn't read even if it becomes `a.md`.
 - `href` and `src` count in any case, but only as whole names inside a tag. Tags in comments and scripts count too.
-- Markdown is read much as CommonMark has it, but a fence may be indented by any amount, a definition may follow a line of text, and indented code isn't skipped. `[^1]:` begins a footnote, and not a definition.
+- Markdown is read as CommonMark has it, and some more links are found. Indented code is read as Markdown, so a fenced block in it is skipped. A block of HTML is read both for its tags and as one paragraph. A line that begins with `|` is also read by itself, as a table's row. A definition may follow a line of text.
 - A target is read as its page would show it, so `&amp;` and Markdown's `\_` stand for one character. A `%` that begins no escape stands for itself. The `<` and `>` around a target aren't part of it.
 - Targets are followed by their names, as a browser does, and never through a symbolic link. One that names a symbolic link follows it as it would any file.
 - A target that climbs out of the translation and comes back in, by the folder's real name, names a file of the translation. A place outside needn't exist, and may be a folder, which keeps its last slash.

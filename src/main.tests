@@ -1181,7 +1181,7 @@ test "the patch is the same before and after the job, and no page is changed" wi
 }
 
 test "links are mended where CommonMark shows them, and not in its code" with scenarios {
-  with_trees("faq.md=F tour.md=T", "help/faq.md=F tour.md=T", "faq.md tour.md", () => {
+  with_trees("faq.md=F tour=T start=S", "help/faq.md=F tour=T start=S", "faq.md tour", () => {
     write_translation([
       ("a.md", "Ikus [eskuliburuaren\n3. kapitulua](faq.md).\n\nEz da [esteka\n1. hau](faq.md).\n"),
       ("b.md", "<!--\n```\n-->\n\n[Galderak](faq.md)\n\n```\n[kodea](faq.md)\n```\n"),

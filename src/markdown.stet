@@ -7,12 +7,32 @@ const blank = ascii_set(" \t")
 
 // Returns the targets of a whole page, in order.
 pub fn targets(page: [u8]) -> List<Span> {
+  blocks = paragraphs.of(page)
   var found = List<Span>()
-  for paragraph in paragraphs.of(page) {
-    read_paragraph(page[..paragraph.end], paragraph.start, edit found)
+
+  // CommonMark has no tables, but where there are any, each row is read by itself.
+  for paragraph in blocks.paragraphs + blocks.rows {
+    read_paragraph(blocks.text[..paragraph.end], paragraph.start, edit found)
   }
 
-  found
+  // Nothing is code or an escape in a block of HTML.
+  for block in blocks.html {
+    found.append(tags.targets(blocks.text[..block.end], block.start))
+  }
+
+  without_overlaps(found)
+}
+
+// Some text is read in two ways. If two targets overlap, the inner one counts.
+fn without_overlaps(take spans: List<Span>) -> List<Span> {
+  spans.sort_by(span => (-span.start, span.end))
+  var kept = List<Span>()
+  for span in spans {
+    if kept.last() is some(next) and span.end > next.start { continue }
+    kept.push(span)
+  }
+
+  kept.reversed()
 }
 
 // The paragraph runs from `start` to the end of the text.

@@ -44,6 +44,7 @@ test "code is skipped" {
 
 test "a stray backtick hides nothing" {
   expect found_in("\\` [a](a) ` [b](b) ``") == "a|b"
+  expect found_in("| ` |\n| [a](a) ` |") == "a"
   expect found_in("a `{each("\n\n", "\n- ", "\n# ", "\n> ")}[b](b) `") == "b"
 }
 

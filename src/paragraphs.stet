@@ -1,127 +1,270 @@
 // Cuts a Markdown page into the stretches of text that a link or a code span can't reach out of,
-// and leaves out its fenced blocks.
+// and leaves out its fenced blocks. The blocks are CommonMark's, but indented code is read too.
+import ./raw_html { HtmlBlock }
 import ./tags { Span }
 
 const byte_order_mark = "\u{feff}"
 const line_ends = ascii_set("\r\n")
 const digits = ascii_set("0123456789")
 
-// A heading, a list item and a table's row each count as a paragraph. None includes the margin of
-// its first line.
-pub fn of(page: [u8]) -> List<Span> {
-  var found = List<Span>(), fence: Fence? = none
-  var open_quotes: Size? = none  // How deeply the last paragraph is quoted, while it may go on.
-  for span in lines(page) {
-    line = page[span.start..span.end]
-    if fence is some(open) {
-      role = open.role_of(line)
-      if role is not :code { fence = none }
-      if role is not :outside { continue }
-    }
+// A line that's indented this far begins no block but indented code.
+const code_indent = 4
 
-    margin = Margin.of(line)
-    text = line[margin.size..]
-    fence = Fence.opened_by(margin, text)
-    if fence is not none or text.is_empty() {
-      open_quotes = none
-      continue
-    }
-
-    stands_alone = is_heading(text) or text.starts_with("|")
-    if open_quotes is some(quotes)
-        and margin.quotes <= quotes
-        and not margin.has_bullet
-        and not stands_alone {
-      found[found.size - 1].end = span.end
-    } else {
-      found.push(Span { start: span.start + margin.size, end: span.end })
-      open_quotes = if stands_alone { none } else { margin.quotes }
-    }
-  }
-
-  found
+// `text` is the page with a space for each `>` of a block quote, so a span is the same in both.
+// A heading counts as a paragraph, and so does each block of `html`. None includes the margin of
+// its first line. `rows` are those of their lines that may be a table's.
+pub data Blocks {
+  text: List<u8>,
+  paragraphs: List<Span> = [],
+  html: List<Span> = [],
+  rows: List<Span> = [],
 }
 
-// A line ends at LF, CR LF or CR.
-fn lines(page: [u8]) -> List<Span> {
-  var found = List<Span>()
+pub fn of(page: [u8]) -> Blocks {
+  var reader = Reader { blocks: Blocks { text: page } }
   var start = if page.starts_with(byte_order_mark) { byte_order_mark.size } else { 0 }
   while start < page.size {
     end = start + page[start..].find_in_or_end(line_ends)
-    found.push(Span { start, end })
+    reader.read_line(Line(page[..end], start))
     start = end + if page[end..].starts_with("\r\n") { 2 } else { 1 }
   }
 
-  found
+  reader.blocks
 }
 
-// What comes before a line's text. `indent` is the text's column, and `item_indent` is the column
-// at which a list item that begins here goes on. Both count from the last `>`.
-data Margin {
-  size: Size = 0,
-  quotes: Size = 0,
-  indent: Size = 0,
-  item_indent: Size = 0,
-  has_bullet: Bool = false,
+// An item's lines are indented by its `width`.
+type Container = quote | item(width: Size) | indented_code
+type Leaf = nothing | paragraph | fence(Fence) | html(HtmlBlock)
+
+// The open blocks, outermost first. `quotes` and `code` are positions in `containers`: each
+// quote's, and the first indented code's. `deep_fence` was opened in a paragraph, too far in to
+// count.
+type Reader {
+  blocks: Blocks,
+  containers: List<Container> = [],
+  quotes: List<Size> = [],
+  code: Size? = none,
+  is_item_empty: Bool = false,
+  leaf: Leaf = :nothing,
+  deep_fence: Fence? = none,
 }
 
-// Inside a fenced block, bullets and any further `>` are just code.
-fn Margin.of(line: [u8], inside: Fence? = none) -> Margin {
-  var margin = Margin {}
-  while line.get(margin.size) is some(byte) {
-    if byte is ' ' | '\t' {
-      margin.size += 1
-      margin.indent += if byte == '\t' { 4 - margin.indent % 4 } else { 1 }
-    } else if byte == '>' and inside?.margin.quotes != margin.quotes {
-      margin.size += 1
-      margin.quotes += 1
-      (margin.indent, margin.item_indent) = (0, 0)
-    } else if inside is none and bullet_size(line[margin.size..]) is some(size) {
-      margin.size += size
-      margin.indent += size
-      (margin.item_indent, margin.has_bullet) = (margin.indent + 1, true)
-    } else {
-      break
+fn Reader.read_line(edit self, take line: Line) {
+  depth = @enter_containers(edit line)
+  is_inside = depth == @containers.size
+  if is_inside and @continues_verbatim(line) { return }
+
+  // A paragraph can go on without its quotes and items, but not outside of indented code.
+  is_in_paragraph = @leaf is :paragraph and not (@code is some(code) and code >= depth)
+  var opening = line.opening(is_in_paragraph, is_inside)
+  if is_in_paragraph and opening is :leaf(:paragraph) { return @continue_paragraph(line) }
+
+  @close_to(depth)
+  if line.is_blank() { return }
+
+  deep_fence = @deep_fence.take()
+  while opening is :container(container) {
+    @open(container, edit line)
+
+    // Other dialects take such a fence for one, so its end mustn't be taken for a start.
+    if container is :indented_code and deep_fence is some(fence) {
+      @leaf = :fence(fence)
+      if @continues_verbatim(line) { return }
+    }
+
+    opening = line.opening(false, false)
+  }
+
+  @is_item_empty = line.is_blank() and @containers.last() is some(:item(_))
+  if opening is :leaf(leaf) { @leaf = leaf }
+  if opening is :heading | :leaf(:paragraph | :html(_)) {
+    @blocks.paragraphs.push(line.span())
+    if @leaf is :html(_) { @blocks.html.push(line.span()) }
+    @add_text(line)
+  }
+}
+
+// Returns how many of the open containers the line is in, and moves past their margins.
+fn Reader.enter_containers(edit self, edit line: Line) -> Size {
+  var quotes = 0
+  for depth in 0..@containers.size {
+    // Items may be nested deeply, so a blank line doesn't visit them.
+    if line.is_blank() {
+      return @quotes.get(quotes) else @containers.size - Int(@is_item_empty)
+    }
+
+    match @containers[depth] {
+      :quote if line.indent() < code_indent and line.text().starts_with(">") => {
+        @blocks.text[line.at] = ' '
+        line.enter_quote()
+        quotes += 1
+      }
+      :item(width) if line.indent() >= width => line.margin += width
+      :indented_code if line.indent() >= code_indent => line.margin += code_indent
+      else => return depth
     }
   }
 
-  margin
+  @containers.size
 }
 
-fn bullet_size(text: [u8]) -> Size? {
+// Takes a line that belongs to the open fenced block or HTML block, if it does.
+fn Reader.continues_verbatim(edit self, line: Line) -> Bool {
+  match @leaf {
+    :fence(fence) => if fence.is_closed_by(line) { @leaf = :nothing }
+    :html(:markup) if line.is_blank() => return false
+    :html(_) => @add_text(line)
+    else => return false
+  }
+
+  true
+}
+
+fn Reader.continue_paragraph(edit self, line: Line) {
+  @add_text(line)
+  if @deep_fence is some(fence) {
+    if fence.is_closed_by(line, margin: code_indent) { @deep_fence = none }
+  } else if Fence.opened_by(line.text()) is some(fence) {
+    @deep_fence = Fence { ..fence, deepest: line.indent() - 1 }
+  }
+}
+
+// Extends the last paragraph to the end of this line.
+fn Reader.add_text(edit self, line: Line) {
+  @blocks.paragraphs[@blocks.paragraphs.size - 1].end = line.span().end
+  if line.text().starts_with("|") { @blocks.rows.push(line.span()) }
+  if @leaf is :html(block) {
+    @blocks.html[@blocks.html.size - 1].end = line.span().end
+    if block.is_closed_by(line.text()) { @leaf = :nothing }
+  }
+}
+
+fn Reader.open(edit self, container: Container, edit line: Line) {
+  match container {
+    :quote => {
+      @quotes.push(@containers.size)
+      line.enter_quote()
+    }
+    :item(width) => {
+      line.pass(line.bullet_size() else panic("an item has a bullet"))
+      line.margin += width
+    }
+    :indented_code => {
+      @code = @code else @containers.size
+      line.margin += code_indent
+    }
+  }
+
+  @containers.push(container)
+}
+
+fn Reader.close_to(edit self, depth: Size) {
+  @containers.truncate(depth)
+  @quotes.truncate(@quotes.partition_point(quote => quote < depth))
+  if @code is some(code) and code >= depth { @code = none }
+  (@leaf, @is_item_empty) = (:nothing, false)
+}
+
+// What's left of a line, which ends where `page` does. Its text begins at `at`, in `column`, and
+// its containers have taken the columns up to `margin`. From `rule_start` on, it has only blanks
+// and one kind of mark.
+data Line { page: [u8], at: Size, rule_start: Size, column: Size = 0, margin: Size = 0 }
+
+fn Line.new(page: [u8], start: Size) -> Line {
+  mark = page[start..].trim_end().last()
+  last_other = page[start..].find_last_where(byte => byte != mark and byte is not ' ' | '\t')
+  var line = Line { page, at: start, rule_start: start + (last_other.map(at => at + 1) else 0) }
+  line.pass(0)
+  line
+}
+
+fn Line.text(self) -> [u8] { @page[@at..] }
+fn Line.span(self) -> Span { Span { start: @at, end: @page.size } }
+fn Line.is_blank(self) -> Bool { @at == @page.size }
+fn Line.indent(self) -> Int { @column - @margin }
+
+// Moves past a mark of this size, and the blanks after it.
+fn Line.pass(edit self, size: Size) {
+  @at += size
+  @column += size
+  while @page.get(@at) is some(byte) and byte is ' ' | '\t' {
+    @at += 1
+    @column += if byte == '\t' { 4 - @column % 4 } else { 1 }
+  }
+}
+
+// One column of blanks after the `>` belongs to it.
+fn Line.enter_quote(edit self) {
+  end = @column + 1
+  @pass(1)
+  @margin = min(end + 1, @column)
+}
+
+// A blank line, a rule and a heading's underline are each the leaf `nothing`.
+type Opening = container(Container) | leaf(Leaf) | heading
+
+// Returns the block that begins here. `is_inside` says that the line is in all open containers.
+fn Line.opening(self, is_in_paragraph: Bool, is_inside: Bool) -> Opening {
+  (text, interrupts) = (@text(), is_in_paragraph and is_inside)
+  if text.is_empty() { return :leaf(:nothing) }
+  if @indent() >= code_indent {
+    return if is_in_paragraph { :leaf(:paragraph) } else { :container(:indented_code) }
+  }
+
+  if text[0] == '>' { return :container(:quote) }
+  if run_size(text, '#') is 1..=6 and ends_word(text, run_size(text, '#')) { return :heading }
+  if Fence.opened_by(text) is some(fence) { return :leaf(:fence(fence)) }
+  if HtmlBlock.opened_by(text, is_in_paragraph) is some(block) { return :leaf(:html(block)) }
+  if @is_rule() or (interrupts and is_underline(text)) { return :leaf(:nothing) }
+  if @item_width(interrupts) is some(width) { :container(:item(width)) } else { :leaf(:paragraph) }
+}
+
+fn Line.is_rule(self) -> Bool {
+  mark = @page[@at]
+  @at >= @rule_start and mark is '-' | '*' | '_' and @text().count(byte => byte == mark) >= 3
+}
+
+fn is_underline(text: [u8]) -> Bool {
+  text[0] is '=' | '-' and run_size(text, text[0]) == text.trim_end().size
+}
+
+// Only an item with text, and with no number but 1, can interrupt a paragraph.
+fn Line.item_width(self, interrupts: Bool) -> Size? {
+  size = try @bullet_size()
+  var rest = copy self
+  rest.pass(size)
+  if interrupts and (rest.is_blank() or (@text().span(digits).parse_digits(10) else 1) != 1) {
+    return none
+  }
+
+  gap = rest.column - @column - size
+  @indent() + size + if rest.is_blank() or gap > code_indent { 1 } else { gap }
+}
+
+fn Line.bullet_size(self) -> Size? {
+  text = @text()
   number = text.span(digits).size
   sign = try text.get(number)
-  is_bullet = if number == 0 { sign is '-' | '+' | '*' } else { sign is '.' | ')' }
+  is_bullet = if number == 0 { sign is '-' | '+' | '*' } else { number <= 9 and sign is '.' | ')' }
   if is_bullet and ends_word(text, number + 1) { number + 1 } else { none }
 }
 
-fn is_heading(text: [u8]) -> Bool { text.starts_with("#") and ends_word(text, text.skip(0, "#")) }
-
 fn ends_word(text: [u8], at: Int) -> Bool { text.get(at) is none | some(' ' | '\t') }
 
-// `marks` is how many of `mark` opened the block.
-data Fence { mark: u8, marks: Size, margin: Margin }
-type Role = code | closing | outside
+// `marks` is how many of `mark` opened the block, and `deepest` is how far in they may close it.
+data Fence { mark: u8, marks: Size, deepest: Int = code_indent - 1 }
 
-fn Fence.opened_by(margin: Margin, text: [u8]) -> Fence? {
+fn Fence.opened_by(text: [u8]) -> Fence? {
   mark = try text.first()
   if mark is not '`' | '~' { return none }
   marks = run_size(text, mark)
   is_code_span = mark == '`' and text[marks..].has('`')
-  if marks < 3 or is_code_span { none } else { Fence { mark, marks, margin } }
+  if marks < 3 or is_code_span { none } else { Fence { mark, marks } }
 }
 
-// A block that isn't closed ends with the quote or the list item that it's in. A fence may be up to
-// three columns further in than that item's text.
-fn Fence.role_of(self, line: [u8]) -> Role {
-  margin = Margin.of(line, inside: self)
-  text = line[margin.size..].trim_end()
-  if margin.quotes < @margin.quotes { return :outside }
-  if text.is_empty() { return :code }
-  if margin.indent < max(@margin.item_indent, @margin.indent - 3) { return :outside }
-
-  is_closing = run_size(text, @mark) == text.size and text.size >= @marks
-  if is_closing and margin.indent <= @margin.indent + 3 { :closing } else { :code }
+fn Fence.is_closed_by(self, line: Line, margin: Size = 0) -> Bool {
+  text = line.text().trim_end()
+  run_size(text, @mark) == text.size and text.size >= @marks and line.indent() - margin <= @deepest
 }
 
 // Returns how many times `mark` is repeated at the start of the text.

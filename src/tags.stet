@@ -9,9 +9,9 @@ pub const whitespace = ascii_set(" \t\r\n\u{c}")
 const name_ends = ascii_set(" \t\r\n\u{c}<>=/\"'[]`")
 const bare_value_ends = ascii_set(" \t\r\n\u{c}<>")
 
-// Returns the targets of a whole page, in order.
-pub fn targets(page: [u8]) -> List<Span> {
-  var found = List<Span>(), at = 0
+// Returns the targets from `start` to the end of the page, in order.
+pub fn targets(page: [u8], start: Size = 0) -> List<Span> {
+  var found = List<Span>(), at = start
   while page[at..].find('<') is some(distance) { at = read_tag(page, at + distance, edit found) }
   found
 }
