@@ -48,8 +48,26 @@ test "a stray backtick hides nothing" {
   expect found_in("a `{each("\n\n", "\n- ", "\n# ", "\n> ")}[b](b) `") == "b"
 }
 
+test "nothing that CommonMark reads otherwise hides the link after it" {
+  page = each(
+    "x <y z=[a](a)",
+    "x <y z='[a](a)' w",
+    "x <!-- ` --> [a](a) `[b](b)`",
+    "x <?`?> <![CDATA[`]]> <!X`> [a](a) ```",
+    "<xy:`> <`@y.z> [a](a) `[b](b)`",
+    "[`]: <>\n'`'\n[a](a) `",
+    "x\n[b]: [a](a)",
+    "[b]: <c\n[a](a)>",
+    "[b](<c>'[a](a)')",
+    "[b [c]() d](e '[a](a)')",
+    "[b [c](<>)](`[d](d)`) [a](a)",
+  )
+  expect found_in(page) == "a"
+}
+
 test "a paragraph of unclosed marks takes no longer than any other" {
-  expect found_in(each("\\``a", "[a](", "<a b='<c ' ").repeat(50_000) + " [b](b)") == "b"
+  marks = each("\\``a", "[a](", "<a b='<c ' ", "<a b=x' c='", "<!--", "<!a", "<a:", "[[]()")
+  expect found_in("a {marks.repeat(50_000)} [b](b)") == "b"
 }
 
 table Token | text: Str {
