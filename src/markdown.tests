@@ -164,6 +164,10 @@ test "whatever the blocks and however they're nested, the links are those that C
     drawn.add("{section}\n\n# Next\n")
   }
 
+  expect_shown(drawn.replace("\n", line_end.text))
+}
+
+fn expect_shown(drawn: Str) {
   var page = "", shown = List<Text>()
   for i, piece in drawn.split('%').list() {
     if i > 0 {
@@ -171,8 +175,38 @@ test "whatever the blocks and however they're nested, the links are those that C
       page.add("{i}.md")
     }
 
-    page.add(piece.replace("\n", line_end.text))
+    page.add(piece)
   }
 
   expect found_in(page) == shown.join("|")
+}
+
+// None of these changes how CommonMark reads the next.
+table Inline      | text: Str {
+  link            | "[a](% '`')"
+  image           | "![a [b](%)](%)"
+  linked_image    | "[![a](%)](%)"
+  nested_link     | "[a [b](%)](code '[c](%)')"
+  close_title     | "[a](<code>'[b](%)')"
+  broken_target   | "[a](<,\n[b](%)>)"
+  code            | "`[a](code)`"
+  escape          | "\\`"
+  tag             | "<a b='`[c](code)' href='%'>"
+  bare_value      | "<a b=[c](%) ,"
+  quoted_value    | "<a b='[c](%)' ,"
+  comment         | "<!-- ` > -->"
+  instruction     | "<?` > ?>"
+  cdata           | "<![CDATA[` > ]]>"
+  declaration     | "<!A `>"
+  url             | "<ab:`>"
+  email           | "<`@a.b>"
+  late_definition | "\n[a]: [b](%)"
+}
+
+test "whatever is in a paragraph, its links are those that CommonMark shows" (
+  has_definition: Bool,
+  inlines: List<Inline>,
+) {
+  definition = if has_definition { "[`]: %\n'`'\n" } else { "" }
+  expect_shown("{definition}a " + inlines.map(piece => "{piece.text}").join(" "))
 }
