@@ -62,7 +62,7 @@ The report
 Links
 - A file's old name makes it a page, since its contents aren't converted. So `a.md` is read as Markdown even if it becomes `a.rst`, and `a.txt` isn't read even if it becomes `a.md`.
 - `href` and `src` count in any case, but only as whole names inside a tag. Tags in comments and scripts count too.
-- Markdown is read as CommonMark has it, and some more links are found. Indented code is read as Markdown, so a fenced block in it is skipped. A block of HTML is read both for its tags and as one paragraph. A line that begins with `|` is also read by itself, as a table's row. A definition may follow a line of text.
+- Markdown is read as CommonMark has it, and some more links are found. Indented code is read as Markdown, so a fenced block in it is skipped. A block of HTML is read both for its tags and as one paragraph. A line that begins with `|` is also read by itself, as a table's row. A definition may follow a line of text. A line that begins with `3.` and lacks its quote's `>` or its item's indent starts a list, as in most readers, so a link can't wrap there.
 - A target is read as its page would show it, so `&amp;` and Markdown's `\_` stand for one character. A `%` that begins no escape stands for itself. The `<` and `>` around a target aren't part of it.
 - Targets are followed by their names, as a browser does, and never through a symbolic link. One that names a symbolic link follows it as it would any file.
 - A target that climbs out of the translation and comes back in, by the folder's real name, names a file of the translation. A place outside needn't exist, and may be a folder, which keeps its last slash.

@@ -1,5 +1,6 @@
 // Finds the targets of a Markdown page's inline links, images, definitions and tags.
 import ./paragraphs { run_size }
+import ./raw_html { Enclosure }
 import ./tags { Span, whitespace }
 
 pub const punctuation = ascii_set_where(c => c is '!'..='/' | ':'..='@' | '['..='`' | '{'..='~')
@@ -35,33 +36,80 @@ fn without_overlaps(take spans: List<Span>) -> List<Span> {
   kept.reversed()
 }
 
-// The paragraph runs from `start` to the end of the text.
+// The paragraph runs from `start` to the end of the text, and may begin with definitions.
 fn read_paragraph(text: [u8], start: Size, edit found: List<Span>) {
-  var at = start, brackets = List<Size>(), unmatched = Set<Size>()
+  var at = start
+  while definition(text, at) is some(ending) {
+    tags.add_target(text, ending.target, edit found)
+    at = text.skip(ending.end, whitespace)
+  }
+
+  read_inlines(text, at, edit found)
+}
+
+// A `[` that hasn't been closed yet.
+data Bracket { at: Size, is_image: Bool }
+
+// Only what CommonMark consumes is skipped. Whatever else is taken for a link is read again as
+// text.
+fn read_inlines(text: [u8], start: Size, edit found: List<Span>) {
+  var at = start, brackets = List<Bracket>(), last_link = start, searches = Searches {}
   while at < text.size {
     match text[at] {
-      '`' => at = code_span_end(text, at, edit unmatched)
-      '<' => at = tags.read_tag(text, at, edit found)
+      '`' => at = code_span_end(text, at, edit searches.unmatched)
+      '<' => at = read_angled(text, at, edit searches, edit found)
+      '!' if text.get(at + 1) == '[' => {
+        brackets.push(Bracket { at, is_image: true })
+        at += 2
+      }
       '[' => {
-        brackets.push(at)
+        if begins_line(text, at) and definition(text, at) is some(ending) {
+          tags.add_target(text, ending.target, edit found)
+        }
+
+        brackets.push(Bracket { at, is_image: false })
         at += 1
       }
       ']' => {
         at += 1
         opening = brackets.pop() else continue
-        candidate = match text.get(at) {
-          some('(') => inline_ending(text, at + 1)
-          some(':') if is_label(text[start..], opening - start) => definition_ending(text, at + 1)
-          else => none
-        }
-
-        ending = candidate else continue
+        if opening.at < last_link and not opening.is_image { continue }  // Links don't nest.
+        ending = inline_ending(text, at) else continue
         tags.add_target(text, ending.target, edit found)
+        if not opening.is_image { last_link = at }
         at = ending.end
       }
       else => at = step(text, at)
     }
   }
+}
+
+// What a paragraph has been searched for in vain, and where its last malformed tag ended. Looking
+// there again could take quadratic time.
+type Searches { unmatched: Set<Size> = Set(), unclosed: Set<Enclosure> = Set(), tag_end: Size = 0 }
+
+// Reads what begins with the `<` at `start`, and returns where to go on.
+fn read_angled(text: [u8], start: Size, edit searches: Searches, edit found: List<Span>) -> Size {
+  if raw_html.autolink_end(text, start) is some(end) { return end }
+
+  if Enclosure.opened_by(text[start..]) is some(kind) and not searches.unclosed.has(kind) {
+    inside = start + 2
+    if text[inside..].find_bytes(kind.closing) is some(size) {
+      read_inlines(text[..inside + size], inside, edit found)
+      return inside + size + kind.closing.size
+    }
+
+    searches.unclosed.add(kind)
+  }
+
+  if raw_html.tag_end(text, start) is some(end) {
+    _ = tags.read_tag(text[..end], start, edit found)
+    return end
+  }
+
+  // A template may yet make a tag of it.
+  if start >= searches.tag_end { searches.tag_end = tags.read_tag(text, start, edit found) }
+  start + 1
 }
 
 // Moves on by one byte, or by two over an escape.
@@ -87,31 +135,43 @@ fn code_span_end(text: [u8], start: Size, edit unmatched: Set<Size>) -> Size {
   start + marks
 }
 
-// A definition's label begins its line, and isn't a footnote's.
-fn is_label(paragraph: [u8], opening: Size) -> Bool {
-  last_before = paragraph[..opening].last_where(byte => byte is not ' ' | '\t' | '>')
-  last_before is none | some('\n' | '\r') and paragraph.get(opening + 1) != '^'
+fn begins_line(text: [u8], at: Size) -> Bool {
+  text[..at].last_where(byte => byte is not ' ' | '\t' | '>') is some('\n' | '\r')
 }
 
 // What follows a link's `](` or a definition's `]:`.
 data Ending { target: Span, end: Size }
 
 fn inline_ending(text: [u8], start: Size) -> Ending? {
-  ending = try read_target(text, text.skip(start, whitespace))
-  end = text.skip(skip_title(text, ending.end, whitespace), whitespace)
+  if text.get(start) != '(' { return none }
+  ending = try read_target(text, text.skip(start + 1, whitespace))
+  end = text.skip(title_end(text, ending.end) else ending.end, whitespace)
   if text.get(end) == ')' { Ending { ..ending, end: end + 1 } } else { none }
 }
 
-fn definition_ending(text: [u8], start: Size) -> Ending? {
-  ending = try read_target(text, text.skip(start, whitespace))
-  end = text.skip(skip_title(text, ending.end, blank), blank)
-  if text.get(end) is none | some('\n' | '\r') { Ending { ..ending, end } } else { none }
+// A footnote isn't a definition.
+fn definition(text: [u8], start: Size) -> Ending? {
+  if text.get(start) != '[' or text.get(start + 1) == '^' { return none }
+  label_end = try closing_mark(text, start, ']')
+  if text.get(label_end + 1) != ':' or text[start + 1..label_end].trim().is_empty() { return none }
+
+  ending = try read_target(text, text.skip(label_end + 2, whitespace))
+  if title_end(text, ending.end) is some(end) and ends_line(text, end) {
+    return Ending { ..ending, end }
+  }
+
+  if ends_line(text, ending.end) { ending } else { none }
+}
+
+fn ends_line(text: [u8], at: Size) -> Bool {
+  text.get(text.skip(at, blank)) is none | some('\n' | '\r')
 }
 
 // A target is either between `<` and `>`, or has no spaces and only matched parentheses.
 fn read_target(text: [u8], start: Size) -> Ending? {
   if text.get(start) == '<' {
     end = try closing_mark(text, start, '>')
+    if text[start..end].any(byte => byte is '\n' | '\r') { return none }
     return Ending { target: Span { start: start + 1, end }, end: end + 1 }
   }
 
@@ -126,13 +186,12 @@ fn read_target(text: [u8], start: Size) -> Ending? {
   if depth == 0 { Ending { target: Span { start, end }, end } } else { none }
 }
 
-// Returns `at` itself if no title follows.
-fn skip_title(text: [u8], at: Size, gap: AsciiSet) -> Size {
-  start = text.skip(at, gap)
-  some(opening) = text.get(start) else return at
-  if opening is not '"' | '\'' | '(' { return at }
-  end = closing_mark(text, start, if opening == '(' { ')' } else { opening }) else return at
-  end + 1
+// A title is set off by whitespace.
+fn title_end(text: [u8], at: Size) -> Size? {
+  start = text.skip(at, whitespace)
+  opening = try text.get(start)
+  if start == at or opening is not '"' | '\'' | '(' { return none }
+  1 + try closing_mark(text, start, if opening == '(' { ')' } else { opening })
 }
 
 // Finds the mark that closes the one at `start`, unless that's opened again first.

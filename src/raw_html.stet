@@ -1,4 +1,4 @@
-// Tells what CommonMark takes for HTML in a Markdown page.
+// Tells what CommonMark takes for HTML, or for an autolink, in a Markdown page.
 import ./tags { whitespace }
 
 const tag_name_chars = ascii_set_where(c => c.is_letter() or c.is_digit() or c == '-')
@@ -7,6 +7,11 @@ const attribute_chars =
   ascii_set_where(c => c.is_letter() or c.is_digit() or c is '_' | ':' | '.' | '-')
 
 const bare_value_ends = ascii_set(" \t\r\n\u{c}\"'=<>`")
+const scheme_chars = ascii_set_where(c => c.is_letter() or c.is_digit() or c is '+' | '-' | '.')
+const autolink_ends = ascii_set_where(c => c <= ' ' or c is '<' | '>' | 0x7f)
+
+const mailbox_chars =
+  ascii_set_where(c => c.is_letter() or c.is_digit() or ".!#$%&'*+/=?^_`\{|}~-".has(c))
 
 const verbatim_names: List<Text> = ["pre", "script", "style", "textarea"]
 
@@ -93,3 +98,24 @@ fn attribute_end(text: [u8], start: Size) -> Size? {
   size = text[value..].find_in_or_end(bare_value_ends)
   if size > 0 { value + size } else { none }
 }
+
+// Returns where the URL or e-mail address whose `<` is at `start` ends.
+pub fn autolink_end(text: [u8], start: Size) -> Size? {
+  end = start + 1 + try text[start + 1..].find_in(autolink_ends)
+  address = text[start + 1..end]
+  if text[end] == '>' and (is_url(address) or is_email(address)) { end + 1 } else { none }
+}
+
+fn is_url(address: [u8]) -> Bool {
+  size = address.span(scheme_chars).size
+  2 <= size <= 32 and address[0].is_letter() and address.get(size) == ':'
+}
+
+fn is_email(address: [u8]) -> Bool {
+  (mailbox, some(host)) = address.cut('@') else return false
+  is_made_of(mailbox, mailbox_chars) and host.split('.').all(label => {
+    is_made_of(label, tag_name_chars) and label.size <= 63 and label.trim_chars("-") == label
+  })
+}
+
+fn is_made_of(text: [u8], chars: AsciiSet) -> Bool { 0 < text.span(chars).size == text.size }
