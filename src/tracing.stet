@@ -57,6 +57,16 @@ pub fn learn(before: Manual, after: Manual) -> Reorganization {
       or (result.folder_moves.neighbors_in(folder) is some(poll) and poll.votes == votes)
   }
 
+  // A page with a right to its path is never replaced by another that has to respect it.
+  claim every from, fate in result.fates {
+    if fate is :traced(to) and from != to {
+      rights = kinship.study(before, after).tenures
+      not rights.titled.has(from)
+        and not rights.titled.has(to)
+        and not (rights.protected.has(to) and rights.recognized.has(from))
+    }
+  }
+
   Kinship { families, tenures } = kinship.study(before, after)
   new_paths = after.paths()
   var pairs = Pairs { tenures }
