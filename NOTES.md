@@ -17,7 +17,7 @@ None.
 11. A job's patch is the same before, during and after the job.
 12. Links never change where a file goes.
 13. An extra that I've placed is never carried anywhere but the path that I gave.
-14. Without `--put`, every answer is as it was before there was such an option.
+14. Without `--put`, every answer is as it would be if there were no such option.
 15. A page that's still recognized at its own path, and has no exact copy elsewhere in AFTER, is never replaced by the translation of another page that's still recognized at its own.
 16. If a path has the same title in both versions, no other page in either has that title, and the old and new file each have three quarters of the other's phrases, the page stays or is held as split. No other translation takes its path.
 17. A page never leaves its own place for a merged page that took more text from another.
@@ -25,13 +25,13 @@ None.
 
 ## Other rules
 Tracing
-- Contents outrank names. An edited page is recognized if one new file has half of its three-word phrases. Phrases that several old pages shared, such as a footer, count for less. A file with a NUL byte only matches exactly.
+- Apart from rules 15 and 16, contents outrank names. An edited page is recognized if one new file has half of its three-word phrases. Phrases that several old pages shared, such as a footer, count for less. A file with a NUL byte only matches exactly.
 - A page is split if a fifth of its text left for other pages, even if its path is still in use. If no page has half of it, the one with the most counts as another page unless it stands where the folder went, or at the old path. One-page editions, in either version, are left out when looking for a split. Any other old page that also holds the text doesn't hide a split as long as some page has half of it.
 - A file that's unchanged in its place stays, however many copies were made of it, unless it had an identical twin before. One that was edited there, and also copied, goes with its folder, and counts towards the folder's staying.
 - For rule 15, a page is recognized at its own path by the same half of its phrases, however short it is, and even if the file there is now a copy of another page. An exact copy at a path that the rule protects doesn't count, so three versions that each catch up with the next all stay. A protected page that's neither traced elsewhere nor split stays, if no other page takes its path. One that catches up with a page that was split earlier is split too.
 - For rule 16, a title's spacing doesn't count, and HTML's `&amp;` and the like are decoded. A blank title is none, and a page needs at least one phrase. Such a page isn't listed as matched by name only. A page whose text only went to such a page is held as merged into it.
 - Identical files are told apart by their folders' moves, and then by how their paths end. An empty file is only matched by its path.
-- A file of which less than a fifth is found in new or edited files counts as rewritten if an unexplained new file stands where its folder went, or at its old path. Otherwise it was dropped.
+- A file of which less than a fifth is found in new or edited files counts as rewritten if an unexplained new file stands where its folder went, or at its old path. Smaller pages that the file took in don't explain it. Otherwise it was dropped.
 - Of merged pages, the one that gave the most text follows, and the others are gathered for review. In a merge of equals, only a page that kept its place follows.
 - The page that gave the most may itself have been split, shortened, copied or left unchanged. A smaller page is then held as merged, unless the merged page is at its old path, or is where its folder went and the larger page doesn't stand there. Two lookalikes aren't a merge: a fifth of what the larger gave has to be text that the smaller never had. A page that wasn't at that path, such as a one-page edition, doesn't count if shorter files had most of what it gave.
 - If a folder is archived and also moved, the translation follows the archive, if that has the exact text or the longer match of paths.
