@@ -394,8 +394,8 @@ type Study {
   is_settled: [Bool],
   legacies: [Legacy],
   losses: Map<(Size, Size), Size>,
-  sources: Map<Size, Size?>,
-  mergers: Map<Size, Set<Size>>,
+  sources: Map<Size, Size?> = Map(),
+  mergers: Map<Size, Set<Size>> = Map(),
 }
 
 pub fn study(before: Manual, after: Manual) -> Kinship {
@@ -416,32 +416,29 @@ pub fn study(before: Manual, after: Manual) -> Kinship {
   })
 
   losses = evidence.losses(before, legacies)
-
-  // A content that survives as it was only gets the heirs that no other has a claim to.
-  sources = main_sources(legacies, (source, heir) => {
-    copies[source].is_empty() and not losses.has((source, heir))
-  })
-
-  var mergers = Map<Size, Set<Size>>()
-  for (_, heir), giver in losses {
-    if not sources.has(heir) { mergers.get_or_insert(giver, Set()).add(heir) }
-  }
-
-  found = Study {
-    before,
-    after,
-    evidence,
-    tenures,
-    copies,
-    is_settled,
-    legacies,
-    losses,
-    sources,
-    mergers,
-  }
-
+  var found = Study { before, after, evidence, tenures, copies, is_settled, legacies, losses }
+  found.award_heirs()
   families = parallel.filled_by(legacies.size, source => found.family_of(source))
   Kinship { families, tenures }
+}
+
+// A content only gets the heirs that no other has a claim to if it survives as it was, or if its
+// pages are already known to stay.
+fn Study.award_heirs(edit self) {
+  is_seeking = List.filled_by(@legacies.size, source => {
+    @copies[source].is_empty()
+      and not @before.contents[source].paths.all(path => @is_contested(source, path))
+  })
+
+  sources = main_sources(
+    @legacies,
+    (source, heir) => is_seeking[source] and not @losses.has((source, heir)),
+  )
+  for (_, heir), giver in @losses {
+    if not sources.has(heir) { @mergers.get_or_insert(giver, Set()).add(heir) }
+  }
+
+  @sources = sources
 }
 
 fn Study.family_of(self, source: Size) -> Family {

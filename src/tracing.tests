@@ -319,6 +319,12 @@ test "a page that catches up with another is split only if its own text left" {
   expect fates("s=ABCDEFGH d=ABCDEFG", "s=ABCDEFG d=ABCDEFGZ v1=ABCDEFGHY") == "d>d s>s"
 }
 
+test "a page that has caught up doesn't push the other into a snapshot of it" {
+  text = each("ABC", "ABCDEFGHIJKLMNOPQRST")
+  expect fates("s/a={text} d/a={text}x", "s/a={text}x v2/a={text}x d/a={text}xy")
+    == "d/a>d/a s/a>s/a"
+}
+
 test "lookalikes that swapped and were edited stay, but one that's gone from its path follows" {
   expect fates("a=ABCDEFGHI b=ABCDEFGHJ", "a=ABCDEFGHJY b=ABCDEFGHIZ") == "a>a b>b"
   expect fates("s=ABC d=ABCD", "s=ABCD") == "d>s s:dropped"
