@@ -1708,7 +1708,7 @@ fn ApiPage.text(self, title: Str, line: Line) -> Text {
   "{heading}\n{words("template", 60)}{words("line{line}x", 8)}"
 }
 
-test "a page that keeps its title and its template stays, whatever becomes of its neighbors" (
+test "a page that keeps its title and its template is never moved or replaced by a neighbor" (
   pages: ApiPages,
 ) with scenarios {
   with_trees("readme=R", "readme=R", "readme", () => {
@@ -1727,9 +1727,28 @@ test "a page that keeps its title and its template stays, whatever becomes of it
 
     expect run_command("apply old new eu").exit_code == 0
     for i, page in pages {
-      if page.history is :kept {
-        expect read_file("eu/{page.path("p{i}")}") == page.path("p{i}")
-      }
+      if page.history is not :kept { continue }
+
+      // It can only be split if the line that it quoted has gone to another page.
+      path = page.path("p{i}")
+      has_line_left = page.new_line != page.old_line
+        and pages.any(other => other.history is not :dropped and other.new_line == page.old_line)
+      is_split = has_line_left and read_file("eu/_review/1/split/{path}") == path
+      expect read_file("eu/{path}") == if is_split { none } else { path }
     }
+  })
+}
+
+test "a page that keeps its title is still split if a neighbor gains its text" with scenarios {
+  with_trees("", "", "a.md b.md", () => {
+    template = words("template", 200)
+    write_files([
+      ("old/a.md", "# a\n" + words("about", 30) + template + words("source", 30)),
+      ("new/a.md", "# a\n" + words("about", 30) + template),
+      ("old/b.md", "# b\n" + template),
+      ("new/b.md", "# b\n" + template + words("source", 30)),
+    ])
+    expect run_command("apply old new eu").exit_code == 0
+    expect whereabouts() == ["a.md>_review/1/split/a.md", "b.md>b.md"]
   })
 }
