@@ -5,31 +5,26 @@ None.
 
 ## Rules that must always hold
 1. None of my translated files is changed, overwritten or lost, even if the program is killed or the power fails.
-2. A page that was traced goes where its original went, whatever happened to the rest of its folder.
-3. A file that only we have goes where most of its neighbors went, unless I've placed it with `--put`. If they scattered with no clear majority, it's held for a person to place.
-4. A page that was split or dropped is gathered for review.
-5. Looking at the plan changes nothing, and the original is never changed.
-6. Running my last command again finishes an interrupted job, and otherwise succeeds and moves nothing.
-7. A refused command changes nothing, not even the record of what was followed.
-8. A page that follows on its name alone is always listed.
-9. With the patch used, each mended link leads to the file that it led to before, and no other byte of any page differs.
-10. The program itself changes no page, and `links` changes nothing at all.
-11. A job's patch is the same before, during and after the job.
-12. Links never change where a file goes.
-13. An extra that I've placed is never carried anywhere but the path that I gave.
-14. Without `--put`, every answer is as it would be if there were no such option.
-15. A page that's still recognized at its own path, and has no exact copy elsewhere in AFTER, is never replaced by the translation of another page that's still recognized at its own.
-16. If a path has the same title in both versions, no other page in either has that title, and the old and new file each have three quarters of the other's phrases, the page stays or is held as split. No other translation takes its path.
-17. A page never leaves its own place for a merged page that took more text from another.
-18. Every link that CommonMark shows is found, unless README.md lists its form as missed.
+2. The original is never changed. `plan`, `links` and a refused command change nothing at all, not even the record of what was followed.
+3. A page that was traced goes where its original went, whatever happened to the rest of its folder.
+4. A file that only we have is never carried anywhere but the path that I gave with `--put`, or if I gave none, where most of its neighbors went. If they scattered with no clear majority, it's held for a person to place.
+5. A page that's found to have been split or dropped is gathered for review.
+6. A page that follows on its name alone is always listed.
+7. A page that's still recognized at its own path, and has no exact copy elsewhere in AFTER, is never replaced by the translation of another page that's still recognized at its own.
+8. If a path has the same title in both versions, no other page in either has that title, and the old and new file each have three quarters of the other's phrases, the page stays or is held as split. No other translation takes its path.
+9. A page never leaves its own place for a merged page that took more text from another.
+10. Running my last command again finishes an interrupted job. Otherwise, if the originals are as they were, it succeeds and moves nothing. If they've gained stray files or edits it may be refused, and still moves nothing, but for the swap by `--put` in README.md's limits.
+11. Every link that CommonMark shows is found, unless README.md lists its form as missed. Links never change where a file goes.
+12. With the patch used, each mended link leads to the file that it led to before, and no other byte of any page differs.
+13. A job's patch is the same before, during and after the job, as long as AFTER hasn't changed.
 
 ## Other rules
 Tracing
-- Apart from rules 15 and 16, contents outrank names. An edited page is recognized if one new file has half of its three-word phrases. Phrases that several old pages shared, such as a footer, count for less. A file with a NUL byte only matches exactly.
+- Apart from rules 7 and 8, contents outrank names. An edited page is recognized if one new file has half of its three-word phrases. Phrases that several old pages shared, such as a footer, count for less. A file with a NUL byte only matches exactly.
 - A page is split if a fifth of its text left for other pages, even if its path is still in use. If no page has half of it, the one with the most counts as another page unless it stands where the folder went, or at the old path. One-page editions, in either version, are left out when looking for a split. Any other old page that also holds the text doesn't hide a split as long as some page has half of it.
 - A file that's unchanged in its place stays, however many copies were made of it, unless it had an identical twin before. One that was edited there, and also copied, goes with its folder, and counts towards the folder's staying.
-- For rule 15, a page is recognized at its own path by the same half of its phrases, however short it is, and even if the file there is now a copy of another page. An exact copy at a path that the rule protects doesn't count, so three versions that each catch up with the next all stay. A protected page that's neither traced elsewhere nor split stays, if no other page takes its path. One that catches up with a page that was split earlier is split too.
-- For rule 16, a title's spacing doesn't count, and HTML's `&amp;` and the like are decoded. A blank title is none, and a page needs at least one phrase. Such a page isn't listed as matched by name only. A page whose text only went to such a page is held as merged into it.
+- For rule 7, a page is recognized at its own path by the same half of its phrases, however short it is, and even if the file there is now a copy of another page. An exact copy at a path that the rule protects doesn't count, so three versions that each catch up with the next all stay. A protected page that's neither traced elsewhere nor split stays, if no other page takes its path. One that catches up with a page that was split earlier is split too.
+- For rule 8, a title's spacing doesn't count, and HTML's `&amp;` and the like are decoded. A blank title is none, and a page needs at least one phrase. Such a page isn't listed as matched by name only. A page whose text only went to such a page is held as merged into it.
 - Identical files are told apart by their folders' moves, and then by how their paths end. An empty file is only matched by its path.
 - A file of which less than a fifth is found in new or edited files counts as rewritten if an unexplained new file stands where its folder went, or at its old path. Smaller pages that the file took in don't explain it. Otherwise it was dropped.
 - Of merged pages, the one that gave the most text follows, and the others are gathered for review. In a merge of equals, only a page that kept its place follows.
@@ -47,7 +42,7 @@ Extras
 
 `--put`
 - It also moves an extra that would have stayed, such as a hidden one at the top. The extras that stay because of that one still do.
-- FROM may be a symbolic link or a pipe, but not an empty folder, a repository or anything in one, or a file in `_review`.
+- FROM may be a symbolic link or a pipe, but not an empty folder, a repository's folder or anything in one, or a file in `_review`.
 - `./` and doubled slashes are ignored in FROM and TO. A TO that begins with `/`, has a `..`, or ends in `/` or `/.` is a wrong command line.
 - If TO clashes with a page, with any path of the new original, with another extra's place, or with `_review` or `.follow`, the file is held and the rest of the job goes on. A `--put` doesn't outrank an extra that's carried to the same place: both are held.
 - One that comes after the job is finished changes nothing. The command succeeds without looking for FROM, and warns of each `--put` that the job wasn't given.
@@ -76,8 +71,8 @@ The disk
 - The translation is rearranged in place.
 - Symbolic links are moved and never followed. Pipes and empty folders are carried like files, and a folder that the moves leave empty is removed.
 - `.git`, `.hg` and `.svn` are ignored in the original, and are each one extra in the translation. `_review` and `.follow` are ignored at the top of every tree.
-- A new folder gets the owner, where the user may set it, and the mode of the folder that it stands for, with full access for its owner. ACLs and attributes of folders aren't copied. A folder that already exists keeps its own. `.follow` and `_review` stand for the top, but the journal and the reports get the user's usual mode.
-- Nothing moves if the translation and an original are inside one another, if a folder that has to change is read-only or on another disk, or if a name in a TO is too long for the disk.
+- A new folder gets the owner, where the user may set it, and the mode of the folder that it stands for, with full access for its owner. If it stands for several, it gets the first one's owner, and only the permissions that they all give. ACLs and attributes of folders aren't copied. A folder that already exists keeps its own. `.follow` and `_review` stand for the top, but the journal and the reports get the user's usual mode.
+- Nothing moves if the translation and an original are inside one another, if a folder that gains or loses a name is read-only or on another disk, or if a name in a TO is too long for the disk.
 - A second run waits for the first.
 - While a job is unfinished, all commands use its saved plan and say so, whichever originals they're given. But one with a `--put` that the job wasn't given is refused. A file that someone has removed meanwhile is reported and skipped. One that's in the way stops the job until a person moves it.
 - After a job, the same AFTER moves nothing, and counts as already followed. But if BEFORE isn't that job's, and the translation has a file at a path where BEFORE has one and AFTER doesn't, all commands fail and name the first in byte order as left behind. An older journal may lack that job's BEFORE, so with one, a command that only drops pages passes for the last command.
