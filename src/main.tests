@@ -1752,3 +1752,175 @@ test "a page that keeps its title is still split if a neighbor gains its text" w
     expect whereabouts() == ["a.md>_review/1/split/a.md", "b.md>b.md"]
   })
 }
+
+test "the report says why each page has no one place to go" with scenarios {
+  with_trees("index.md=I", "index.md=I", "index.md a.md cut.md one.md two.md", () => {
+    write_files([
+      ("old/a.md", words("about", 30)),
+      ("new/x/a.md", words("about", 30)),
+      ("new/y/a.md", words("about", 30)),
+      ("old/cut.md", words("cut", 90)),
+      ("new/cut.md", words("fresh", 30)),
+      ("new/rest.md", words("cut", 30)),
+      ("old/one.md", words("one", 30)),
+      ("old/two.md", words("two", 30)),
+      ("new/both.md", words("one", 30) + words("two", 30)),
+    ])
+    expect run_command("plan old new eu").stdout == """
+      For review, in _review/1/:
+        a.md: no single match, but see x/a.md, y/a.md
+        cut.md: part of it went to rest.md
+        one.md: merged into both.md
+        two.md: merged into both.md
+
+      0 following, 4 for review, 1 staying.
+
+      """
+  })
+}
+
+test "versions that each catch up with the next stay, even if the last is split" with scenarios {
+  with_trees("", "", "v1/a.md v2/a.md v3/a.md stable/mail.md dev/mail.md", () => {
+    write_files([
+      ("old/v1/a.md", words("install", 60)),
+      ("old/v2/a.md", words("install", 65)),
+      ("old/v3/a.md", words("install", 70)),
+      ("new/v1/a.md", words("install", 65)),
+      ("new/v2/a.md", words("install", 70)),
+      ("new/v3/a.md", words("install", 75)),
+      ("old/stable/mail.md", words("mail", 80)),
+      ("old/dev/mail.md", words("mail", 100)),
+      ("new/stable/mail.md", words("mail", 100)),
+      ("new/dev/mail.md", words("mail", 40) + words("mail", 100, first: 81)),
+      ("new/dev/spam.md", words("mail", 80, first: 41)),
+    ])
+    expect run_command("plan old new eu").stdout == """
+      For review, in _review/1/:
+        dev/mail.md: split into dev/mail.md, dev/spam.md
+
+      0 following, 1 for review, 4 staying.
+
+      """
+  })
+}
+
+test "extras are carried, kept or held, and a later --put moves none of them" with scenarios {
+  before = "index.md=I g/a.md=A g/b.md=B fax/send.md=F"
+  after = "index.md=I u/a.md=A u/b.md=B u/terms.md=T news/first.md=N"
+  extras = ".gitignore g/terms.md g/oharrak.txt fax/irudia.png news/first.md news/nota.txt"
+  with_trees(before, after, "index.md g/a.md {extras}", () => {
+    stdout = """
+      Folder moves:
+        g/ -> u/
+
+      Local extras carried along:
+        g/oharrak.txt -> u/oharrak.txt
+
+      For review, in _review/1/:
+        fax/irudia.png: its neighbors were all dropped
+        g/terms.md: something else needs its place, u/terms.md
+
+      2 following, 2 for review, 4 staying.
+
+      """
+    expect run_command("apply old new eu") == CommandResult { stdout }
+    expect run_command("apply old new eu --put u/oharrak.txt=oharrak.txt") == CommandResult {
+      stdout: "The translation has already followed this reorganization.\n",
+      stderr: "follow: the job is already done, so the --put for u/oharrak.txt wasn't used\n",
+    }
+
+    expect whereabouts() == [
+      ".gitignore>.gitignore",
+      "fax/irudia.png>_review/1/unplaced/fax/irudia.png",
+      "g/a.md>u/a.md",
+      "g/oharrak.txt>u/oharrak.txt",
+      "g/terms.md>_review/1/unplaced/g/terms.md",
+      "index.md>index.md",
+      "news/first.md>news/first.md",
+      "news/nota.txt>news/nota.txt",
+    ]
+  })
+}
+
+test "a --put to an untranslated page's path is held, and the rest follows" with scenarios {
+  with_trees(
+    "1.md=A 2.md=B",
+    "docs/1.md=A docs/2.md=B",
+    ".gitignore 1.md hitzak.md nota.txt",
+    () => {
+      expect run_command("plan old new eu --put hitzak.md=docs/2.md").stdout == """
+        Folder moves:
+          ./ -> docs/
+
+        Exceptions:
+          .gitignore stays
+
+        Local extras carried along:
+          nota.txt -> docs/nota.txt
+
+        For review, in _review/1/:
+          hitzak.md: something else needs its place, docs/2.md
+
+        2 following, 1 for review, 1 staying.
+
+        """
+    },
+  )
+}
+
+// Each command also has the faults of those below it, and an AFTER with none of BEFORE's contents.
+test "a command with several faults is refused for the first of them" with scenarios {
+  with_trees("a=A d/1.md=B", "x=A d/1.md=B", "a d/1.md", () => {
+    expect run_command("apply old new eu").exit_code == 0
+    for top in ["other", "eu/other"] { write_original(top, "z=Z") }
+    main_host().edit_disk(disk => disk.mount("eu/d"))
+
+    put_a_page = "--put d/1.md=bat.md"
+    expect_refusal("old eu/other", "inside one another", put_a_page)
+    expect_refusal("old other", "has moved on from BEFORE", put_a_page)
+    expect_refusal("new other", "d/1.md is not an extra", put_a_page)
+    expect_refusal("new other", "\"eu/d\"")
+  })
+}
+
+test "links are mended in indented code, in a table's row and in a comment" with scenarios {
+  with_trees(
+    "index.md=I tour.md=T faq.md=F",
+    "index.md=I tour.md=T help/faq.md=F",
+    "faq.md",
+    () => {
+      page = """
+            [koskatua](faq.md)
+
+        | ` | a |
+        | [taula](faq.md) | ` |
+
+        - zerrenda
+          ```
+          [kodea](faq.md)
+        - [ondoren](faq.md)
+
+        <!-- <a href="faq.md?a=1&amp;b=2">Galderak</a> -->
+
+        """
+      write_file("eu/index.md", page)
+      expect run_command("links old new eu").stdout == """
+        --- a/index.md
+        +++ b/index.md
+        @@ -1 +1 @@
+        -    [koskatua](faq.md)
+        +    [koskatua](help/faq.md)
+        @@ -4 +4 @@
+        -| [taula](faq.md) | ` |
+        +| [taula](help/faq.md) | ` |
+        @@ -9 +9 @@
+        -- [ondoren](faq.md)
+        +- [ondoren](help/faq.md)
+        @@ -11 +11 @@
+        -<!-- <a href="faq.md?a=1&amp;b=2">Galderak</a> -->
+        +<!-- <a href="help/faq.md?a=1&amp;b=2">Galderak</a> -->
+
+        """
+    },
+  )
+}
