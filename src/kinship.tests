@@ -5,9 +5,9 @@ fn kin(before: Str, after: Str) -> Text {
   first = study(manual(before), manual(after)).families[0]
   first.successors.join(" ") + match first.remains {
     :gone => ""
-    :split(parts) => "(split {parts.join(" ")})"
+    :split(:clear(parts)) => "(split {parts.join(" ")})"
     :merged(into) => "(merged {into.join(" ")})"
-    :eroded(main, _) => "(eroded {main.join(" ")})"
+    :split(:eroded(main, _)) => "(eroded {main.join(" ")})"
   }
 }
 

@@ -173,7 +173,7 @@ fn Pairs.match_remains(edit self, families: [Family]) {
     places = match (@leftover_fate(family), family.remains) {
       (:merged(into), _) =>
         Set.of(into.filter(path => not homes.has(path) or family.members.has(path)))
-      (:split(_), :eroded(main, _)) => Set.of(main)
+      (:split(_), :split(:eroded(main, _))) => Set.of(main)
       else => continue
     }
 
@@ -219,7 +219,7 @@ fn Pairs.match_rewrites(edit self, families: [Family], new_paths: [Text]) -> Set
 // A protected page that's left over stays, if nothing else took its path and it wasn't split.
 fn Pairs.match_protected(edit self, families: [Family]) {
   for family in families {
-    if family.remains is :split(_) | :eroded(_, _) { continue }
+    if family.remains is :split(_) { continue }
     for path in family.members {
       if @tenures.protected.has(path) { @propose(path, path) }
     }
@@ -272,9 +272,9 @@ fn Pairs.leftover_fate(self, family: Family) -> Fate {
 
   match family.remains {
     :gone => :dropped
-    :split(parts) => :split(parts)
     :merged(into) => :merged(into)
-    :eroded(_, parts) => if own.is_empty() { :split(parts) } else { :dropped }
+    :split(:clear(parts)) => :split(parts)
+    :split(:eroded(_, parts)) => if own.is_empty() { :split(parts) } else { :dropped }
   }
 }
 

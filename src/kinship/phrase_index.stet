@@ -55,6 +55,10 @@ pub fn PhraseIndex.length(self, content: Size) -> Size {
   @contents[content].fingerprint.phrases.size
 }
 
+pub fn PhraseIndex.paths_of(self, contents: [Size]) -> List<Text> {
+  contents.flat_map(content => @contents[content].paths).sorted()
+}
+
 pub fn PhraseIndex.files_with(self, phrase: Phrase) -> Int {
   @find(phrase).sum(holder => @contents[holder.content].paths.size)
 }
