@@ -1,4 +1,5 @@
-// Settles what became of each file of the original. Contents decide, and places only break ties.
+// Settles what became of each file of the original. Contents come first, except where a page has a
+// right to its own path. Places then choose among equals, and match what contents couldn't.
 import ./folder_moves { FolderMoves, Trail }
 import ./kinship { Family, Kinship }
 import ./manuals { Manual }
@@ -69,12 +70,15 @@ pub fn learn(before: Manual, after: Manual) -> Reorganization {
 
   Kinship { families, tenures } = kinship.study(before, after)
   new_paths = after.paths()
+
+  // A match is never undone, and the passes that go by places learn the folders' moves from the
+  // matches so far. So the surest evidence comes first.
   var pairs = Pairs { tenures }
-  pairs.match_plain_cases(families)
-  pairs.match_lookalikes(families)
-  pairs.match_remains(families)
-  rewritten = pairs.match_rewrites(families, new_paths)
-  pairs.match_protected(families)
+  pairs.match_plain_cases(families)  // There's one answer, or the page has a right to its path.
+  pairs.match_among_equals(families)  // The text is found, and a place chooses among its holders.
+  pairs.match_remains(families)  // Some text is found, and only a place says that it's the page.
+  rewritten = pairs.match_rewrites(families, new_paths)  // There's nothing but a place.
+  pairs.match_protected(families)  // These only get a path that no other page has taken.
 
   fates = pairs.fates(families)
   Reorganization {
@@ -107,6 +111,10 @@ fn Pairs.propose(edit self, from: Str, to: Str) {
   @taken.add(to)
 }
 
+fn Pairs.has_matched(self, family: Family) -> Bool {
+  family.members.all(path => @new_paths.has(path))
+}
+
 fn Pairs.trails(self) -> List<Trail> { @new_paths.map((from, to) => Trail { from, to: [to] }) }
 
 fn Pairs.folder_moves(self) -> FolderMoves { folder_moves.learn(@trails()) }
@@ -124,7 +132,7 @@ fn Pairs.match_plain_cases(edit self, families: [Family]) {
 
 // Where contents can't tell files apart, goes by their folders' moves, and then by how their paths
 // end, down to pairing the last two that are left.
-fn Pairs.match_lookalikes(edit self, families: [Family]) {
+fn Pairs.match_among_equals(edit self, families: [Family]) {
   // Pages that seem to have been edited in place have a say too. Otherwise, one page that only
   // lives on in an archive would take its whole folder there.
   edited_in_place = families.filter_map(family => {
@@ -135,7 +143,7 @@ fn Pairs.match_lookalikes(edit self, families: [Family]) {
 
   moves = folder_moves.learn(@trails() + edited_in_place)
   for family in families {
-    if family.members.all(path => @new_paths.has(path)) { continue }
+    if @has_matched(family) { continue }
     @match_by(family.members, family.successors, path => moves.predict(path), path => path)
 
     // Empty files are all alike, so they need the same name in a folder of the same name.
@@ -162,7 +170,7 @@ fn Pairs.match_remains(edit self, families: [Family]) {
     @new_paths.has(trail.from) or trail.to.any(path => mergers.has(path))
   }))
 
-  // No page goes with its folder to a merger that stands in its main giver's place.
+  // No page goes with its folder to a merger that stands in its largest source's place.
   homes = Set.of(families.flat_map(family => {
     places = Set.of(family.members + family.members.map(path => moves.predict(path)))
     family.mergers.filter(path => places.has(path))
@@ -190,23 +198,14 @@ fn Pairs.match_remains(edit self, families: [Family]) {
 // Returns the old files that this matches, apart from those that were empty and still are.
 fn Pairs.match_rewrites(edit self, families: [Family], new_paths: [Text]) -> Set<Text> {
   moves = @folder_moves()
-  var vanished = List<Text>(), spoken_for = Set<Text>()
-  for family in families {
-    fate = @leftover_fate(family)
-    spoken_for.extend(fate.leads())
-    if not family.is_blank { spoken_for.extend(family.successors) }
-    if fate is :dropped {
-      vanished.extend(family.members.filter(path => not @new_paths.has(path)))
+  lost = families.filter(family => not @has_matched(family) and @leftover_fate(family) is :dropped)
+  vanished = lost.flat_map(family => family.members).filter(path => not @new_paths.has(path))
+  unexplained = @unexplained(families, new_paths)
 
-      // The smaller pages that its file took in don't explain that file away.
-      @match_by(family.members, family.mergers, path => moves.predict(path), path => path)
-      @match_by(family.members, family.mergers, path => path, path => path)
-    }
-  }
-
-  unexplained = new_paths.filter(path => not spoken_for.has(path))
-  @match_by(vanished, unexplained, path => moves.predict(path), path => path)
-  @match_by(vanished, unexplained, path => path, path => path)
+  // A file that nothing explains may be any page's rewrite. A merger is explained by the smaller
+  // pages in it, so it's only open to the family that gave it the most, which tries it first.
+  for family in lost { @match_by_place(family.members, family.mergers, moves) }
+  @match_by_place(vanished, unexplained, moves)
 
   blanks = families.filter(family => family.is_blank)
   old_blanks = Set.of(blanks.flat_map(family => family.members))
@@ -214,6 +213,17 @@ fn Pairs.match_rewrites(edit self, families: [Family], new_paths: [Text]) -> Set
   Set.of(vanished.filter(from => {
     @new_paths.get(from) is some(to) and not (old_blanks.has(from) and new_blanks.has(to))
   }))
+}
+
+// Returns the new files in which no old one's text was found.
+fn Pairs.unexplained(self, families: [Family], new_paths: [Text]) -> List<Text> {
+  var explained = Set<Text>()
+  for family in families {
+    explained.extend(@leftover_fate(family).leads())
+    if not family.is_blank { explained.extend(family.successors) }
+  }
+
+  new_paths.filter(path => not explained.has(path))
 }
 
 // A protected page that's left over stays, if nothing else took its path and it wasn't split.
@@ -224,6 +234,12 @@ fn Pairs.match_protected(edit self, families: [Family]) {
       if @tenures.protected.has(path) { @propose(path, path) }
     }
   }
+}
+
+// Pairs each old file with a new one that stands where its folder went, or else at its old path.
+fn Pairs.match_by_place(edit self, olds: [Text], news: [Text], moves: FolderMoves) {
+  @match_by(olds, news, path => moves.predict(path), path => path)
+  @match_by(olds, news, path => path, path => path)
 }
 
 // Pairs each unmatched old and new file that are alone in having the same key.
