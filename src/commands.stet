@@ -95,7 +95,7 @@ fn next_journal(paths: Trees, puts: Puts, top: io.Folder) -> Journal {
         earlier.unfinished is none
           and (any trees.read_original(path) returned manual {
             path == paths.before
-              and (manual.digest() != earlier.before or manual.digest() == earlier.after)
+              and (manual.digest() != earlier.outdated_before or manual.digest() == earlier.after)
           })
           and (any trees.read_original(path) returned manual {
             path == paths.after and manual.digest() != earlier.after
@@ -184,7 +184,7 @@ fn next_journal(paths: Trees, puts: Puts, top: io.Folder) -> Journal {
 
   change = tracing.learn(before, after)
   if saved is some(last)
-      and ((last.before == before.digest() and last.before != last.after)
+      and ((last.outdated_before == before.digest() and last.outdated_before != last.after)
         or repeats.is_stale(last.departures, before, change)) {
     fail error.other(
       "the translation has moved on from BEFORE, so use the last run's AFTER in its place"
@@ -194,7 +194,7 @@ fn next_journal(paths: Trees, puts: Puts, top: io.Folder) -> Journal {
   (job, patch) = new_job(change, puts, top, paths)
   departures = repeats.departures(change, before, after)
   some(last) = saved else return Journal {
-    before: before.digest(),
+    outdated_before: before.digest(),
     after: after.digest(),
     unfinished: job,
     departures,
@@ -206,9 +206,14 @@ fn next_journal(paths: Trees, puts: Puts, top: io.Folder) -> Journal {
   // If nothing moves, the translation still mirrors this BEFORE, which may be used again. So may
   // the one before it once its dropped pages are back, which only the departures can tell.
   is_idle = job.legs.is_empty() and departures.is_empty()
-  earlier = if repeats.restores_a_drop(last.departures, after) { none } else { last.before }
+  earlier = if repeats.restores_a_drop(last.departures, after) {
+    none
+  } else {
+    last.outdated_before
+  }
+
   Journal {
-    before: if is_idle { earlier } else { before.digest() },
+    outdated_before: if is_idle { earlier } else { before.digest() },
     after: after.digest(),
     unfinished: job,
     departures: repeats.still_away(last.departures, after) + departures,
@@ -220,7 +225,7 @@ fn next_journal(paths: Trees, puts: Puts, top: io.Folder) -> Journal {
 
 // The last job led to this AFTER, but it may have been given the wrong BEFORE.
 fn check_followed(last: Journal, before: Manual, after: Manual, top: io.Folder) {
-  if (last.last_before else last.before) == before.digest() { return }
+  if (last.last_before else last.outdated_before) == before.digest() { return }
   path = repeats.left_behind(before, after, trees.read_translation(top).entries) else return
 
   // An older journal has no BEFORE for a job that only dropped untranslated pages.

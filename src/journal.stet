@@ -18,22 +18,25 @@ pub data Job { report: Text, review: Text, legs: List<Leg> }
 // `warnings` name the pages that couldn't be read, and so aren't in the patch.
 pub data Patch { text: List<u8>, warnings: List<Text> }
 
-// `after` is the version of the original that was last followed, and `before` is the BEFORE of the
-// last job that moved or dropped anything, until a dropped page is restored. `departures` covers
-// all jobs so far.
-// `last_before` is the BEFORE of the very last job, and `patch` mends that job's links. Older
-// journals have neither. `puts` are those that the job was planned with.
+// A journal that an older version wrote may lack the fields that have defaults.
 pub data Journal {
-  before: Digest?,
+  // The BEFORE of the last job that moved or dropped anything, until a dropped page is restored.
+  outdated_before: Digest?,
+  // The version of the original that was last followed.
   after: Digest,
   unfinished: Job?,
+  // The pages that any job so far has moved or dropped.
   departures: List<Departure> = [],
+  // The very last job's BEFORE, whether or not it moved anything, and that job's patch and puts.
   last_before: Digest? = none,
   patch: Patch? = none,
   puts: Puts = Map(),
 }
 
-pub Journal is Bytes { is_saved = true }
+pub Journal is Bytes {
+  is_saved = true
+  outdated_before as "before"
+}
 
 pub fn load(top: io.Folder) -> Journal? {
   saved = top.read(path) catch io.Error { reason: :missing, .. } { return none }
