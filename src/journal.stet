@@ -4,6 +4,7 @@ import error
 import io
 import ./fingerprints { Digest }
 import ./legs { Leg, NewFolder }
+import ./manuals { Manual }
 import ./mover
 import ./names
 import ./planning { Puts }
@@ -42,6 +43,27 @@ pub fn load(top: io.Folder) -> Journal? {
   saved = top.read(path) catch io.Error { reason: :missing, .. } { return none }
   bytes.try_decode<Journal>(saved)
     else fail error.other("the translation's .follow/journal is damaged")
+}
+
+// Adds what the earlier jobs left to the journal of a new one, which leads to `after`.
+pub fn Journal.succeeding(take self, last: Journal, after: Manual) -> Journal {
+  claim result.after == old @after and result.unfinished == old @unfinished
+  claim result.patch == old @patch and identical(result.puts, old @puts)
+
+  // If nothing moves, the translation still mirrors this BEFORE, which may be used again. So may
+  // the one before it once its dropped pages are back, which only the departures can tell.
+  if @is_idle() {
+    is_restored = repeats.restores_a_drop(last.departures, after)
+    @outdated_before = if is_restored { none } else { last.outdated_before }
+  }
+
+  @departures = repeats.still_away(last.departures, after) + @departures
+  self
+}
+
+// Whether there's a job that moves no file, and no page of the original has moved or been dropped.
+pub fn Journal.is_idle(self) -> Bool {
+  @unfinished is some(job) and job.legs.is_empty() and @departures.is_empty()
 }
 
 // Returns the FROM of each of these puts that the last job wasn't planned with.

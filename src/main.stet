@@ -3,12 +3,12 @@ import cli
 import file_details
 import io
 import system
-import ./commands { Trees }
+import ./commands
 import ./journal
 import ./mover
 import ./names
 import ./planning { Puts }
-import ./trees
+import ./trees { Trees }
 
 // No file is changed or lost. These are the only ways in which the program changes the disk, and
 // only `set_metadata`, `save` and `remove` can harm a file that's already there.

@@ -9,6 +9,8 @@ import ./manuals { Manual }
 import ./names
 import ./titles
 
+pub data Trees { before: Path, after: Path, translation: Path }
+
 // A repository's own folder only makes sense whole, so it's never entered.
 fn is_repository(path: Str) -> Bool { names.ending(path, 1) is ".git" | ".hg" | ".svn" }
 
