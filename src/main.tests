@@ -10,23 +10,47 @@ import server/scenarios {
 import ./names { Move }
 import ./legs
 import ./planning
-import ./samples
+import ./samples { File, pages }
 import ./stories { Plot, Story }
 import ./tracing
 
-// The originals are written as for `samples.pages`. Each translated file holds its first path.
-fn with_trees(before: Str, after: Str, translation: Str, scene: fn()) {
+fn write_files(top: Str, files: [File]) {
+  for (path, text) in files { write_file("{top}/{path}", text) }
+}
+
+// Each word of `translation` is a file in eu/, which holds its first path.
+fn with_files(originals: [File], translation: Str, scene: fn()) {
   scenarios.run(main, autostart: false, () => {
-    write_original("old", before)
-    write_original("new", after)
+    write_files(".", originals)
     for path in translation.words() { write_file("eu/{path}", path) }
     scene()
   })
 }
 
-fn write_original(top: Str, files: Str) {
-  for (path, text) in samples.pages(files) { write_file("{top}/{path}", text) }
+// The originals are in old/ and new/, and are written as for `samples.pages`.
+fn with_trees(before: Str, after: Str, translation: Str, scene: fn()) {
+  with_files(in_folder("old", pages(before)) + in_folder("new", pages(after)), translation, scene)
 }
+
+fn in_folder(top: Str, files: [File]) -> List<File> {
+  files.map(((path, text)) => ("{top}/{path}", copy text))
+}
+
+fn write_journal(hex: Str) {
+  write_file("eu/.follow/journal", codec.from_hex(hex) else panic("it's hex"))
+}
+
+// Each job is a BEFORE and an AFTER, and has to succeed.
+fn apply_jobs(jobs: [Str]) {
+  for operands in jobs { expect run_command("apply {operands} eu").exit_code == 0 }
+}
+
+const already_followed = "The translation has already followed this reorganization.\n"
+
+const moved_on =
+  "the translation has moved on from BEFORE, so use the last run's AFTER in its place"
+
+const overlapping = "the translation and the original can't be inside one another"
 
 fn all_files() -> Map<Text, List<u8>> { main_host().edit_disk(disk => copy disk.files) }
 
@@ -123,18 +147,20 @@ const shortcuts =
   "Each keyboard shortcut can be changed, and the defaults suit most people well enough.\n"
 
 test "a translation isn't renamed to a one-page edition" with scenarios {
-  with_trees("", "", "g/a.md g/b.md", () => {
-    write_file("old/g/a.md", installing + settings + trouble)
-    for top in ["old", "new"] { write_file("{top}/g/b.md", shortcuts) }
-    for (name, text) in [("x", installing), ("y", settings), ("z", trouble)] {
-      write_file("new/g/{name}.md", text)
-    }
+  var originals: List<File> = [
+    ("old/g/a.md", installing + settings + trouble),
+    ("old/g/b.md", shortcuts),
+    ("new/g/b.md", shortcuts),
+    ("new/g/x.md", installing),
+    ("new/g/y.md", settings),
+    ("new/g/z.md", trouble),
+    ("new/all.md", installing + settings + trouble + shortcuts),
+  ]
+  if each(false, true) {
+    originals.push(("old/all.md", shortcuts + installing + settings + trouble))
+  }
 
-    write_file("new/all.md", installing + settings + trouble + shortcuts)
-    if each(false, true) {
-      write_file("old/all.md", shortcuts + installing + settings + trouble)
-    }
-
+  with_files(originals, "g/a.md g/b.md", () => {
     expect run_command("plan old new eu").stdout == """
       For review, in _review/1/:
         g/a.md: split into g/x.md, g/y.md, g/z.md
@@ -150,18 +176,14 @@ fn words(stem: Str, last: Size, first: Size = 1) -> Text {
   List.filled_by(last + 1 - first, i => "{stem}{first + i}").join(" ") + "\n"
 }
 
-fn write_files(files: [(Str, Text)]) {
-  for (path, text) in files { write_file("./{path}", text) }
-}
-
 test "a stable page that catches up with dev stays, and so does dev's" with scenarios {
-  with_trees("", "", "stable/install.md dev/install.md dev/oharrak.txt", () => {
-    write_files([
-      ("old/stable/install.md", words("install", 60)),
-      ("old/dev/install.md", words("install", 65)),
-      ("new/stable/install.md", words("install", 65)),
-      ("new/dev/install.md", words("install", each(70, 65))),
-    ])
+  originals: List<File> = [
+    ("old/stable/install.md", words("install", 60)),
+    ("old/dev/install.md", words("install", 65)),
+    ("new/stable/install.md", words("install", 65)),
+    ("new/dev/install.md", words("install", each(70, 65))),
+  ]
+  with_files(originals, "stable/install.md dev/install.md dev/oharrak.txt", () => {
     files = all_files()
     expect run_command("{each("plan", "apply")} old new eu")
       == CommandResult { stdout: "0 following, 0 for review, 3 staying.\n" }
@@ -170,17 +192,17 @@ test "a stable page that catches up with dev stays, and so does dev's" with scen
 }
 
 test "an exact swap, and a release made by renaming folders, are followed" with scenarios {
-  with_trees("", "", "stable/install.md dev/install.md sync/mac.md sync/unix.md", () => {
-    write_files([
-      ("old/stable/install.md", words("install", 60)),
-      ("old/dev/install.md", words("install", 65)),
-      ("new/v1/install.md", words("install", 60)),
-      ("new/stable/install.md", words("install", 65)),
-      ("old/sync/mac.md", words("sync", 60)),
-      ("old/sync/unix.md", words("sync", 65)),
-      ("new/sync/mac.md", words("sync", 65)),
-      ("new/sync/unix.md", words("sync", 60)),
-    ])
+  originals: List<File> = [
+    ("old/stable/install.md", words("install", 60)),
+    ("old/dev/install.md", words("install", 65)),
+    ("new/v1/install.md", words("install", 60)),
+    ("new/stable/install.md", words("install", 65)),
+    ("old/sync/mac.md", words("sync", 60)),
+    ("old/sync/unix.md", words("sync", 65)),
+    ("new/sync/mac.md", words("sync", 65)),
+    ("new/sync/unix.md", words("sync", 60)),
+  ]
+  with_files(originals, "stable/install.md dev/install.md sync/mac.md sync/unix.md", () => {
     expect run_command("plan old new eu").stdout == """
       Folder moves:
         dev/ -> stable/
@@ -206,13 +228,14 @@ fn command_page(name: Str, line: Int) -> Text {
 }
 
 test "pages from one template stay when only their line numbers shift" with scenarios {
-  names = "add cat cp cut df du ls mv rm tar".words().list()
-  with_trees("", "", names.map(name => "api/{name}.md").join(" "), () => {
-    for i, name in names {
-      write_file("old/api/{name}.md", command_page(name, 10 * i + 10))
-      write_file("new/api/{name}.md", command_page(name, 10 * i + 20))
-    }
+  var originals = List<File>(), translation = ""
+  for i, name in "add cat cp cut df du ls mv rm tar".words().list() {
+    originals.push(("old/api/{name}.md", command_page(name, 10 * i + 10)))
+    originals.push(("new/api/{name}.md", command_page(name, 10 * i + 20)))
+    translation.add(" api/{name}.md")
+  }
 
+  with_files(originals, translation, () => {
     expect run_command("plan old new eu")
       == CommandResult { stdout: "0 following, 0 for review, 10 staying.\n" }
   })
@@ -224,13 +247,13 @@ fn chapter_page(title: Str, length: Size) -> Text {
 }
 
 test "renumbered chapters follow, though they're mostly their template" with scenarios {
-  with_trees("", "", "ch1.html ch2.html ch3.html ch4.html ch5.html ch6.html", () => {
-    write_file("new/ch1.html", chapter_page("Preface", 12))
-    for i, title in ["Start", "Mail", "Chat", "Print", "Scan", "Backup"] {
-      write_file("old/ch{i + 1}.html", chapter_page(title, 12))
-      write_file("new/ch{i + 2}.html", chapter_page(title, 13))
-    }
+  var originals: List<File> = [("new/ch1.html", chapter_page("Preface", 12))]
+  for i, title in ["Start", "Mail", "Chat", "Print", "Scan", "Backup"] {
+    originals.push(("old/ch{i + 1}.html", chapter_page(title, 12)))
+    originals.push(("new/ch{i + 2}.html", chapter_page(title, 13)))
+  }
 
+  with_files(originals, "ch1.html ch2.html ch3.html ch4.html ch5.html ch6.html", () => {
     expect run_command("plan old new eu").stdout == """
       Exceptions:
         ch1.html -> ch2.html
@@ -247,16 +270,16 @@ test "renumbered chapters follow, though they're mostly their template" with sce
 }
 
 test "a small page doesn't replace one that absorbed it and was split or shortened" with scenarios {
-  with_trees("", "", "guide/install.md guide/proxy.md mail/setup.md mail/spam.md", () => {
-    write_files([
-      ("old/guide/install.md", words("install", 60)),
-      ("old/guide/proxy.md", words("proxy", 10)),
-      ("new/guide/install.md", words("install", 42) + words("proxy", 10)),
-      ("new/guide/upgrade.md", words("install", 60, first: 43)),
-      ("old/mail/setup.md", words("mail", 60)),
-      ("old/mail/spam.md", words("spam", 10)),
-      ("new/mail/setup.md", words("mail", 25) + words("spam", 10)),
-    ])
+  originals: List<File> = [
+    ("old/guide/install.md", words("install", 60)),
+    ("old/guide/proxy.md", words("proxy", 10)),
+    ("new/guide/install.md", words("install", 42) + words("proxy", 10)),
+    ("new/guide/upgrade.md", words("install", 60, first: 43)),
+    ("old/mail/setup.md", words("mail", 60)),
+    ("old/mail/spam.md", words("spam", 10)),
+    ("new/mail/setup.md", words("mail", 25) + words("spam", 10)),
+  ]
+  with_files(originals, "guide/install.md guide/proxy.md mail/setup.md mail/spam.md", () => {
     expect run_command("plan old new eu").stdout == """
       For review, in _review/1/:
         guide/install.md: split into guide/install.md, guide/upgrade.md
@@ -270,19 +293,22 @@ test "a small page doesn't replace one that absorbed it and was split or shorten
 }
 
 test "a small page doesn't replace one that absorbed it and has a copy" with scenarios {
-  pages = "guide/install.md guide/proxy.md guide/tour.md mail/setup.md mail/spam.md print/setup.md"
-  with_trees("guide/tour.md=T", "guide/tour.md=T", pages, () => {
-    write_files([
-      ("old/guide/install.md", words("install", 60)),
-      ("old/guide/proxy.md", words("proxy", 10)),
-      ("new/guide/install.md", words("install", 60) + words("proxy", 10)),
-      ("new/legacy/install.md", words("install", 60)),
-      ("old/mail/setup.md", words("mail", 60)),
-      ("old/print/setup.md", words("mail", 60)),
-      ("old/mail/spam.md", words("spam", 10)),
-      ("new/print/setup.md", words("mail", 60)),
-      ("new/mail/setup.md", words("mail", 60) + words("spam", 10)),
-    ])
+  translation =
+    "guide/install.md guide/proxy.md guide/tour.md mail/setup.md mail/spam.md print/setup.md"
+  originals: List<File> = [
+    ("old/guide/tour.md", words("tour", 20)),
+    ("new/guide/tour.md", words("tour", 20)),
+    ("old/guide/install.md", words("install", 60)),
+    ("old/guide/proxy.md", words("proxy", 10)),
+    ("new/guide/install.md", words("install", 60) + words("proxy", 10)),
+    ("new/legacy/install.md", words("install", 60)),
+    ("old/mail/setup.md", words("mail", 60)),
+    ("old/print/setup.md", words("mail", 60)),
+    ("old/mail/spam.md", words("spam", 10)),
+    ("new/print/setup.md", words("mail", 60)),
+    ("new/mail/setup.md", words("mail", 60) + words("spam", 10)),
+  ]
+  with_files(originals, translation, () => {
     expect run_command("plan old new eu").stdout == """
       For review, in _review/1/:
         guide/proxy.md: merged into guide/install.md
@@ -318,16 +344,11 @@ test "a repository's own files aren't traced" with scenarios {
 
 test "wrong operands are refused" with scenarios {
   with_basque_manual(() => {
-    expect run_command("plan old new").exit_code == 2
-    expect run_command("plan old nowhere eu")
-      == CommandResult { exit_code: 1, stderr: "follow: \"nowhere\": no such file or folder\n" }
-    expect run_command("plan nowhere/old new eu")
-      == CommandResult { exit_code: 1, stderr: "follow: \"nowhere/old\": no such file or folder\n" }
+    expect_wrong_command_line("old new", "TRANSLATION")
+    expect_refusal("old nowhere eu", `"nowhere": no such file or folder`)
+    expect_refusal("nowhere/old new eu", `"nowhere/old": no such file or folder`)
     for operands in ["old new old", "old new new/use", "old new ."] {
-      expect run_command("plan {operands}") == CommandResult {
-        exit_code: 1,
-        stderr: "follow: the translation and the original can't be inside one another\n",
-      }
+      expect_refusal(operands, overlapping)
     }
   })
 }
@@ -336,7 +357,7 @@ test "an AFTER with none of BEFORE's contents is refused" with scenarios {
   after = each("", "README.md=P g/.keep=", "README.md=P g/a.md=Q")
   with_trees("README.md=A g/a.md=B g/.keep=", after, "README.md g/a.md g/glosategia.md", () => {
     io.make_folders("new") catch e { panic("{e}") }
-    expect_refusal("old new", "follow: AFTER has none of BEFORE's contents\n")
+    expect_refusal("old new eu", "AFTER has none of BEFORE's contents")
   })
 }
 
@@ -358,11 +379,11 @@ fn with_move_to_docs(translation: Str, scene: fn()) {
 
 test "an unrelated translation is refused" with scenarios {
   with_move_to_docs("photos/cat.jpg taxes.txt .gitignore {each("", "_review/1/1.md")}", () => {
-    expect_refusal("old new", "follow: TRANSLATION doesn't mirror BEFORE\n")
+    expect_refusal("old new eu", "TRANSLATION doesn't mirror BEFORE")
 
     // If AFTER is wrong too, that's said first.
-    write_original("other", "x=Z")
-    expect_refusal("old other", "AFTER has none of BEFORE's contents")
+    write_files("other", pages("x=Z"))
+    expect_refusal("old other eu", "AFTER has none of BEFORE's contents")
   })
 }
 
@@ -385,16 +406,16 @@ test "a second run moves nothing" with scenarios {
   with_swap(() => {
     expect run_command("apply old new eu").exit_code == 0
     expect run_command("{each("plan", "apply")} old new eu")
-      == CommandResult { stdout: "The translation has already followed this reorganization.\n" }
+      == CommandResult { stdout: already_followed }
     expect whereabouts() == after_swap
   })
 }
 
 test "the next reorganization can't start from the last one's BEFORE" with scenarios {
   with_swap(() => {
-    write_original("newer", "a=B b=A y/c=C")
+    write_files("newer", pages("a=B b=A y/c=C"))
     expect run_command("apply old new eu").exit_code == 0
-    expect run_command("apply old newer eu").stderr.contains("has moved on from BEFORE")
+    expect_refusal("old newer eu", moved_on)
     expect whereabouts() == after_swap
     expect run_command("apply new newer eu").exit_code == 0
     expect read_file("eu/y/g") == "d/g"
@@ -412,13 +433,13 @@ test "a second run moves nothing, even if the originals have been touched" with 
     expect run_command("apply old new eu").exit_code == 0
     old_changes = each("", ".DS_Store=S", "ch1/index=ABY ch2/index=CDZ")
     new_changes = each("", ".DS_Store=S", "ch2/index=ABY ch3/index=CDZ")
-    write_original("old", old_changes)
-    write_original("new", new_changes)
-    result = run_command("apply old new eu")
+    write_files("old", pages(old_changes))
+    write_files("new", pages(new_changes))
     if new_changes.is_empty() {
+      result = run_command("apply old new eu")
       expect result.exit_code == 0 and result.stdout.contains("already followed")
     } else {
-      expect result.exit_code == 1 and result.stderr.contains("has moved on from BEFORE")
+      expect_refusal("old new eu", moved_on)
     }
 
     expect whereabouts() == after_shift
@@ -428,8 +449,8 @@ test "a second run moves nothing, even if the originals have been touched" with 
 test "the next reorganization is followed, even if the original was edited between" with scenarios {
   with_shifted_chapters(() => {
     expect run_command("apply old new eu").exit_code == 0
-    write_original("new", ".DS_Store=S ch2/index=ABY")
-    write_original("newer", "ch4/index=ABY ch2/index=CD")
+    write_files("new", pages(".DS_Store=S ch2/index=ABY"))
+    write_files("newer", pages("ch4/index=ABY ch2/index=CD"))
     expect run_command("apply new newer eu").exit_code == 0
     expect whereabouts() == ["ch1/index>ch4/index", "ch2/index>ch2/index"]
   })
@@ -437,13 +458,10 @@ test "the next reorganization is followed, even if the original was edited betwe
 
 test "an older command isn't carried out again after a later job" with scenarios {
   with_shifted_chapters(() => {
-    write_original("newer", "ch2/index=AB end/index=CD")
-    for operands in ["old new", "new newer"] {
-      expect run_command("apply {operands} eu").exit_code == 0
-    }
-
-    write_original("old", each("", ".DS_Store=S", "ch1/index=ABY ch2/index=CDZ"))
-    expect run_command("apply old new eu").stderr.contains("has moved on from BEFORE")
+    write_files("newer", pages("ch2/index=AB end/index=CD"))
+    apply_jobs(["old new", "new newer"])
+    write_files("old", pages(each("", ".DS_Store=S", "ch1/index=ABY ch2/index=CDZ")))
+    expect_refusal("old new eu", moved_on)
     expect whereabouts() == ["ch1/index>ch2/index", "ch2/index>end/index"]
   })
 }
@@ -462,32 +480,41 @@ const guessing_report = """
 
 // The translation mirrors v1, but has followed from v2 to v3 by mistake.
 fn with_skipped_version(scene: fn()) {
-  with_trees("", "", "a/1.md b/2.md b/3.md logo.png", () => {
-    write_original("v1", "a/1.md=A b/2.md=B b/3.md=C")
-    write_original("v2", "x/1.md=A b/2.md=B b/3.md=C")
-    write_original("v3", "x/1.md=A y/2.md=B y/3.md=P")
-    for (top, picture) in [("v1", "\0old"), ("v2", "\0old"), ("v3", "\0new")] {
-      write_file("{top}/logo.png", picture)
-    }
-
+  versions = in_folder("v1", pages("a/1.md=A b/2.md=B b/3.md=C"))
+    + in_folder("v2", pages("x/1.md=A b/2.md=B b/3.md=C"))
+    + in_folder("v3", pages("x/1.md=A y/2.md=B y/3.md=P"))
+  logos: List<File> = [("v1/logo.png", "\0old"), ("v2/logo.png", "\0old"), ("v3/logo.png", "\0new")]
+  with_files(versions + logos, "a/1.md b/2.md b/3.md logo.png", () => {
     expect run_command("apply v2 v3 eu") == CommandResult { stdout: guessing_report }
     scene()
   })
 }
 
-// Every command has to fail with this message, and change nothing.
-fn expect_refusal(operands: Str, message: Str, options: Str = "", exit_code: Int = 1) {
-  (files, entries, had_journal) = (all_files(), survey(), has_folder("eu/.follow"))
-  for command in ["plan", "apply", "links"] {
-    result = run_command("{command} {operands} eu {options}")
-    expect result.exit_code == exit_code and result.stdout == "" and result.stderr.contains(message)
-    expect all_files() == files and survey() == entries and has_folder("eu/.follow") == had_journal
+fn expect_refusal(arguments: Str, reason: Str) {
+  for result in try_each_command(arguments) {
+    expect result == CommandResult { exit_code: 1, stderr: "follow: {reason}\n" }
   }
+}
+
+fn expect_wrong_command_line(arguments: Str, mention: Str) {
+  for result in try_each_command(arguments) {
+    expect result.exit_code == 2 and result.stdout == "" and result.stderr.contains(mention)
+  }
+}
+
+// None of the commands may change anything.
+fn try_each_command(arguments: Str) -> List<CommandResult> {
+  (files, entries, had_journal) = (all_files(), survey(), has_folder("eu/.follow"))
+  ["plan", "apply", "links"].map(command => {
+    result = run_command("{command} {arguments}")
+    expect all_files() == files and survey() == entries and has_folder("eu/.follow") == had_journal
+    result
+  })
 }
 
 test "a job that left a page behind isn't called done" with scenarios {
   with_skipped_version(() => {
-    expect_refusal("v1 v3", "a/1.md was left behind")
+    expect_refusal("v1 v3 eu", "a/1.md was left behind, since the last job had another BEFORE")
     expect run_command("apply v2 v3 eu").stdout.contains("already followed")
   })
 }
@@ -507,16 +534,21 @@ test "the file that's named as left behind is the first in byte order" with scen
       for top in ["old", "eu"] { write_file("{top}/{path}", path) }
     }
 
-    expect_refusal("old new", "follow: b 2 was left behind")
+    expect_refusal("old new eu", "b 2 was left behind, since the last job had another BEFORE")
   })
 }
 
 test "a journal without its last BEFORE still knows the last command" with scenarios {
-  with_trees("", "", "x b", () => {
-    for path in ["v1/a", "v2/x", "v3/x"] { write_file(path, "one\n") }
-    for path in ["v0/b", "v1/b", "v2/b"] { write_file(path, "two\n") }
-    write_file("v0/first", "one\n")
-
+  originals: List<File> = [
+    ("v0/first", "one\n"),
+    ("v0/b", "two\n"),
+    ("v1/a", "one\n"),
+    ("v1/b", "two\n"),
+    ("v2/x", "one\n"),
+    ("v2/b", "two\n"),
+    ("v3/x", "one\n"),
+  ]
+  with_files(originals, "x b", () => {
     // This was saved after v1 v2 and v2 v3, before b was translated.
     saved = "84bd07a7667bc704efa104a7667bc7b1c942f4e058202c8b08da5ce60398e1f19af0e5dccc744df274b8"
       + "26abe585eaba68c5254348064161614178582038d1c3fea98da06f45c27fb1f17db5536177ac1250d43f"
@@ -524,31 +556,25 @@ test "a journal without its last BEFORE still knows the last command" with scena
       + "07e0"
     write_file("eu/.follow/journal", codec.from_hex(saved) else panic("it's hex"))
     expect run_command("apply v2 v3 eu").stdout.contains("already followed")
-    expect_refusal("v0 v3", "b was left behind")
+    expect_refusal("v0 v3 eu", "b was left behind, since the last job had another BEFORE")
     expect run_command("links v2 v3 eu") == no_record
   })
 }
 
 test "an older command that dropped a page doesn't take its replacement away" with scenarios {
   with_trees("1=A 2=B 3=C", "1=A 3=C", each("1 2 3", "1 3"), () => {
-    write_original("newer", "1=A 2=P")
-    for operands in ["old new", "new newer"] {
-      expect run_command("apply {operands} eu").exit_code == 0
-    }
-
+    write_files("newer", pages("1=A 2=P"))
+    apply_jobs(["old new", "new newer"])
     write_file("eu/2", "the new page")
-    write_original("old", each("", ".DS_Store=S", "2=BZ"))
-    expect_refusal("old new", "moved on from BEFORE")
+    write_files("old", pages(each("", ".DS_Store=S", "2=BZ")))
+    expect_refusal("old new eu", moved_on)
   })
 }
 
 test "a job that moved nothing can be reverted" with scenarios {
   with_trees("a=A b=B", "x/a=A b=B", "a", () => {
-    write_original("newer", "x/a=A y/b=B")
-    for operands in ["old new", "new newer"] {
-      expect run_command("apply {operands} eu").exit_code == 0
-    }
-
+    write_files("newer", pages("x/a=A y/b=B"))
+    apply_jobs(["old new", "new newer"])
     write_file("eu/y/b", "y/b")
     expect run_command("apply newer new eu").exit_code == 0
     expect whereabouts() == ["a>x/a", "y/b>b"]
@@ -566,11 +592,8 @@ test "a job that moved nothing isn't repeated on what was translated since" with
 
 test "a version that the authors went back to can be the next BEFORE" with scenarios {
   with_trees("a=A b=B", "a=A", "a b", () => {
-    write_original("newer", "x/a=A x/b=B")
-    for operands in ["old new", "new old", "old newer"] {
-      expect run_command("apply {operands} eu").exit_code == 0
-    }
-
+    write_files("newer", pages("x/a=A x/b=B"))
+    apply_jobs(["old new", "new old", "old newer"])
     expect whereabouts() == ["a>x/a", "b>_review/1/dropped/b"]
   })
 }
@@ -578,18 +601,22 @@ test "a version that the authors went back to can be the next BEFORE" with scena
 test "a BEFORE can be used again if its last AFTER only edited and added" with scenarios {
   with_shifted_chapters(() => {
     expect run_command("apply old new eu").exit_code == 0
-    write_original("edited", "ch2/index=ABY ch3/index=CD news=N")
-    write_original("newer", "ch4/index=ABY ch3/index=CD news=N")
+    write_files("edited", pages("ch2/index=ABY ch3/index=CD news=N"))
+    write_files("newer", pages("ch4/index=ABY ch3/index=CD news=N"))
     for after in ["edited", "newer"] { expect run_command("apply new {after} eu").exit_code == 0 }
     expect whereabouts() == ["ch1/index>ch4/index", "ch2/index>ch3/index"]
   })
 }
 
 test "a journal from before departures were recorded still stops a repeat" with scenarios {
-  with_trees("", "", "ch2/index.md ch3/index.md", () => {
-    for path in ["old/ch1", "new/ch2"] { write_file("{path}/index.md", "one\n") }
-    for path in ["old/ch2", "new/ch3"] { write_file("{path}/index.md", "two\n") }
-    write_file("old/.DS_Store", "stray")
+  originals: List<File> = [
+    ("old/.DS_Store", "stray"),
+    ("old/ch1/index.md", "one\n"),
+    ("old/ch2/index.md", "two\n"),
+    ("new/ch2/index.md", "one\n"),
+    ("new/ch3/index.md", "two\n"),
+  ]
+  with_files(originals, "ch2/index.md ch3/index.md", () => {
     saved = "83a7667bc704ef58200e8edff3fc94ae4f389a4cb68d621504814594890d61f78d1c3b382e3736545e"
       + "58202ddee97fb7ba094fda89127edb4be3db7729499cbe91351657f12fcd61fe63f8e0"
     write_file("eu/.follow/journal", codec.from_hex(saved) else panic("it's hex"))
@@ -607,9 +634,7 @@ test "a run with nothing to move leaves no trace" with scenarios {
 test "a damaged journal stops the run" with scenarios {
   with_swap(() => {
     write_file("eu/.follow/journal", "?")
-    files = all_files()
-    expect run_command("apply old new eu").stderr.contains("is damaged")
-    expect all_files() == files
+    expect_refusal("old new eu", "the translation's .follow/journal is damaged")
   })
 }
 
@@ -709,10 +734,7 @@ test "a job that was stopped goes on, even if the originals' folder is gone" wit
 test "a move between disks is refused before anything moves" with scenarios {
   with_swap(() => {
     main_host().edit_disk(disk => disk.mount("eu/d"))
-    files = all_files()
-    result = run_command("{each("plan", "apply", "links")} old new eu")
-    expect result.exit_code == 1 and result.stderr.contains("\"eu/d\"")
-    expect all_files() == files
+    expect_refusal("old new eu", `"eu/d": the two are on different disks`)
   })
 }
 
@@ -724,10 +746,7 @@ test "a folder that can't be written is refused before anything moves" with scen
       }
     })
 
-    files = all_files()
-    expect run_command("apply old new eu")
-      == CommandResult { exit_code: 1, stderr: "follow: \"eu/d\": access is denied\n" }
-    expect all_files() == files
+    expect_refusal("old new eu", `"eu/d": access is denied`)
   })
 }
 
@@ -796,7 +815,7 @@ fn with_story(story: Story, scene: fn()) {
       write_entry(path) catch e { panic("{e}") }
     }
 
-    if story.refusal() is some(message) { expect_refusal("old new", message) } else { scene() }
+    if story.refusal() is some(message) { expect_refusal("old new eu", message) } else { scene() }
   })
 }
 
@@ -897,7 +916,7 @@ fn Version.path_of(self, page: Page) -> Text? {
 fn Version.check_out(self) -> Text {
   top = "v-{@first}-{@gap}-{@has_notes}"
   for page in Page.all {
-    if @path_of(page) is some(path) { write_original(top, "{path}={page.name[..1]}") }
+    if @path_of(page) is some(path) { write_files(top, pages("{path}={page.name[..1]}")) }
   }
 
   top
@@ -912,7 +931,7 @@ test "whatever its history, the translation mirrors the version that it last fol
   events: Events,
 ) with scenarios {
   set_time_limit(120s)
-  with_trees("", "", ".keep", () => {
+  with_files([], ".keep", () => {
     var current = first, jobs = List<(Version, Version)>(), translated = List<Page>()
     for event in events {
       match event {
@@ -950,10 +969,10 @@ type Contents = List<[Wording; 2]> where 3 <= it.size <= 6
 
 fn check_out_contents(wordings: [Wording; 2]) -> Text {
   top = "v-{wordings[0]}-{wordings[1]}"
-  write_original(top, "index=I")
+  write_files(top, pages("index=I"))
   for at, wording in wordings {
     if wording is :absent { continue }
-    write_original(top, "{at}={Char(u8(Int('A') + 2 * Int(wording) + at))}")
+    write_files(top, pages("{at}={Char(u8(Int('A') + 2 * Int(wording) + at))}"))
   }
 
   top
@@ -965,7 +984,7 @@ test "a BEFORE is refused exactly while it has a page that was dropped and hasn'
   recalled: Slot,
 ) with scenarios {
   set_time_limit(120s)
-  with_trees("", "", "index", () => {
+  with_files([], "index", () => {
     var away = List<(Int, Wording)>()
     for job in 1..history.size {
       (before, after) = (history[job - 1], history[job])
@@ -982,7 +1001,7 @@ test "a BEFORE is refused exactly while it has a page that was dropped and hasn'
 
     // This AFTER is new, and keeps every page, so that only BEFORE can be at fault.
     before = history[recalled]
-    write_original("next", "index=I news=N")
+    write_files("next", pages("index=I news=N"))
     for at in 0..before.size {
       if read_file("{check_out_contents(before)}/{at}") is some(text) {
         write_file("next/{at}", text)
@@ -991,7 +1010,7 @@ test "a BEFORE is refused exactly while it has a page that was dropped and hasn'
 
     operands = "{check_out_contents(before)} next"
     if away.any(((at, wording)) => before[at] == wording) {
-      expect_refusal(operands, "moved on from BEFORE")
+      expect_refusal("{operands} eu", moved_on)
     } else {
       expect run_command("apply {operands} eu").exit_code == 0
     }
@@ -1025,7 +1044,10 @@ test "the last AFTER moves nothing, and is only called followed if nothing was l
         .filter(path => not current.paths().has(path) and read_file("eu/{path}") is not none)
       operands = "{before.check_out()} {current.check_out()}"
       if before != last_before and left.min() is some(first) {
-        expect_refusal(operands, "follow: {first} was left behind")
+        expect_refusal(
+          "{operands} eu",
+          "{first} was left behind, since the last job had another BEFORE",
+        )
       } else {
         files = all_files()
         expect run_command("apply {operands} eu").stdout.contains("already followed")
@@ -1095,8 +1117,8 @@ test "whatever fails, an earlier job's review is left alone" with scenarios {
   with_story(earlier, () => {
     report = run_command("apply old new eu").stdout
     for path in ["old/c", "new/b"] { remove_file(path) }
-    write_original("old", earlier.after)
-    write_original("new", both.after)
+    write_files("old", pages(earlier.after))
+    write_files("new", pages(both.after))
     check_recovery(both, review: "_review/2")
     expect read_file("eu/_review/1/report.txt") == report
   })
@@ -1114,14 +1136,10 @@ test "whatever the story and whatever fails, the job is finished" (plot: Plot) w
   with_story(story, () => check_recovery(story))
 }
 
-fn write_translation(files: [(Str, Str)]) {
-  for (path, text) in files { write_file("eu/{path}", text) }
-}
-
 fn with_linked_manual(scene: fn()) {
   before = "index.md=I guide/start.md=A guide/tour.md=B guide/faq.md=C guide/fax.md=D"
   with_trees(before, "index.md=I use/start.md=A use/tour.md=B help/faq.md=C", "", () => {
-    write_translation([
+    write_files("eu", [
       ("index.md", "# Eskuliburua\n[Hasi](guide/start.md) eta [galderak](guide/faq.md#sarea).\n"),
       (
         "guide/start.md",
@@ -1182,7 +1200,7 @@ test "the patch is the same before and after the job, and no page is changed" wi
 
 test "links are mended where CommonMark shows them, and not in its code" with scenarios {
   with_trees("faq.md=F tour=T start=S", "help/faq.md=F tour=T start=S", "faq.md tour", () => {
-    write_translation([
+    write_files("eu", [
       ("a.md", "Ikus [eskuliburuaren\n3. kapitulua](faq.md).\n\nEz da [esteka\n1. hau](faq.md).\n"),
       ("b.md", "<!--\n```\n-->\n\n[Galderak](faq.md)\n\n```\n[kodea](faq.md)\n```\n"),
       ("c.md", "<pre>\n~~~~~~\n</pre>\n\n[Galderak](faq.md)\n"),
@@ -1222,13 +1240,10 @@ test "links are mended where CommonMark shows them, and not in its code" with sc
 
 test "the next job's patch takes the last one's place" with scenarios {
   with_linked_manual(() => {
-    write_original("newer", "index.md=I use/start.md=A use/tour.md=B help/faq.md=C news.md=N")
-    for operands in ["old new", "new newer"] {
-      expect run_command("apply {operands} eu").exit_code == 0
-    }
-
+    write_files("newer", pages("index.md=I use/start.md=A use/tour.md=B help/faq.md=C news.md=N"))
+    apply_jobs(["old new", "new newer"])
     expect run_command("links new newer eu") == CommandResult {}
-    expect_refusal("old new", "moved on from BEFORE")
+    expect_refusal("old new eu", moved_on)
   })
 }
 
@@ -1257,7 +1272,7 @@ test "renumbered chapters, untranslated pages and places outside are all mended"
       [karpeta](../ch2/) [hautsia](../ez.md)
 
       """
-    write_translation([
+    write_files("eu", [
       ("ch1/index.md", first_chapter),
       ("ch2/index.md", "[Aurrekoa](../ch1/index.md)"),
       (
@@ -1348,7 +1363,7 @@ test "the report lists the links that need a person, and counts the others" with
 test "a link to what is or would be held needs a person, unless its page is held" with scenarios {
   before = "index.md=I g/a.md=A g/b.md=B g/c.md=CD"
   with_trees(before, "index.md=I x/a.md=A y/b.md=B z/c1.md=C z/c2.md=D", "", () => {
-    write_translation([
+    write_files("eu", [
       ("index.md", "[Glosategia](g/glosategia.md)\n"),
       ("g/a.md", "# A\n[C](c.md#bi) eta [glosategia](./glosategia.md)\n[Hasiera](../index.md)\n"),
       ("g/glosategia.md", "[A](a.md) eta [C](c.md)\n"),
@@ -1375,7 +1390,7 @@ test "a link to what is or would be held needs a person, unless its page is held
 
 test "links are listed by their pages' bytes, and are safe to print" with scenarios {
   with_trees("i=I gone=G", "i=I", "i", () => {
-    write_translation([
+    write_files("eu", [
       ("a/b.md", "[](../gone)\n\r\n\n<img src='../gone#\u{1b}'>"),
       ("a.html", "<a href='gone'>"),
     ])
@@ -1393,7 +1408,7 @@ test "links are listed by their pages' bytes, and are safe to print" with scenar
 // Each page links to itself, by a name that the other is about to take.
 fn with_linked_swap(scene: fn()) {
   with_trees("a.md=A b.md=B", "a.md=B b.md=A", "", () => {
-    write_translation([("a.md", "[A](a.md)\n"), ("b.md", "[B](b.md)\n")])
+    write_files("eu", [("a.md", "[A](a.md)\n"), ("b.md", "[B](b.md)\n")])
     scene()
   })
 }
@@ -1431,9 +1446,7 @@ test "the patch is the same if it's asked for while the job is running" with sce
 }
 
 test "a job that the older program began is finished, but has no patch" with scenarios {
-  with_trees("", "", "a.md", () => {
-    for path in ["old/a.md", "new/b.md"] { write_file(path, "one\n") }
-
+  with_files([("old/a.md", "one\n"), ("new/b.md", "one\n")], "a.md", () => {
     // This was saved just before a.md was moved.
     saved = "85bd07a7667bc7abc904efa104a7667bc7b1c942f4e058202c8b08da5ce60398e1f19af0e5dccc744df2"
       + "74b826abe585eaba68c52543480644612e6d646144622e6d64582025e8ab06c2dad1a7302727905857ec"
@@ -1462,7 +1475,7 @@ test "a job that the older program began is finished, but has no patch" with sce
 
 fn with_scattered_glossary(scene: fn()) {
   with_trees("guide/start.md=A guide/faq.md=B", "use/start.md=A help/faq.md=B", "", () => {
-    write_translation([
+    write_files("eu", [
       ("guide/start.md", "Ikus [glosategia](glosategia.md#a).\n"),
       ("guide/faq.md", "Ikus [oharrak](oharrak.txt).\n"),
       ("guide/glosategia.md", "# Glosategia\n[Hasiera](start.md)\n"),
@@ -1517,8 +1530,7 @@ test "an extra goes where it's put, and the links to it and in it are mended" wi
     expect not has_folder("eu/guide")
 
     // FROM is gone by now.
-    expect run_command("apply {operands}")
-      == CommandResult { stdout: "The translation has already followed this reorganization.\n" }
+    expect run_command("apply {operands}") == CommandResult { stdout: already_followed }
     expect run_command("links {each(operands, "old new eu")}")
       == CommandResult { stdout: glossary_patch }
   })
@@ -1527,7 +1539,7 @@ test "an extra goes where it's put, and the links to it and in it are mended" wi
 fn with_screenshots(scene: fn()) {
   extras = "guide/leihoa.png guide/menua.png guide/taldea.md"
   with_trees("guide/start.md=A guide/setup.md=B", "use/start.md=A use/setup.md=B", extras, () => {
-    write_translation([
+    write_files("eu", [
       ("guide/start.md", "![Leihoa](leihoa.png) ![Menua](menua.png)\n"),
       ("guide/setup.md", "[Taldea](taldea.md)\n"),
     ])
@@ -1559,14 +1571,14 @@ test "an extra can be put apart from its neighbors, or where it is" with scenari
 
 test "only an extra can be put" with scenarios {
   with_screenshots(() => {
-    write_translation([(".git/HEAD", "ref"), ("_review/1/unplaced/a", "held")])
+    write_files("eu", [(".git/HEAD", "ref"), ("_review/1/unplaced/a", "held")])
     io.make_folders("eu/hutsik") catch e { panic("{e}") }
     for from in [
       "guide/setup.md", "guide/leihoak.png", "guide", "guide/", "hutsik", "hutsik/", ".", ".git",
       ".git/HEAD", "_review/1/unplaced/a", "../eu/guide/menua.png",
     ] {
       puts = "--put guide/taldea.md=taldea.md --put {from}=ezarpenak.md"
-      expect_refusal("old new", "follow: {from} is not an extra\n", puts)
+      expect_refusal("old new eu {puts}", "{from} is not an extra")
     }
   })
 }
@@ -1575,11 +1587,11 @@ test "a --put without both paths, or with the same FROM again, is a wrong comman
     with scenarios {
   with_screenshots(() => {
     for value in ["", "guide/leihoa.png", "guide/leihoa.png=", "=a.png", "="] {
-      expect_refusal("old new", "--put", "--put '{value}'", exit_code: 2)
+      expect_wrong_command_line("old new eu --put '{value}'", "--put")
     }
 
     for again in ["guide/leihoa.png=b.png", "guide/leihoa.png=a.png", "./guide/leihoa.png=b.png"] {
-      expect_refusal("old new", "twice", "--put guide/leihoa.png=a.png --put {again}", exit_code: 2)
+      expect_wrong_command_line("old new eu --put guide/leihoa.png=a.png --put {again}", "twice")
     }
   })
 }
@@ -1587,12 +1599,7 @@ test "a --put without both paths, or with the same FROM again, is a wrong comman
 test "a TO that isn't a file's path in the translation is a wrong command line" with scenarios {
   with_screenshots(() => {
     for to in ["../new/a.png", "use/../../a.png", "/a.png", "irudiak/", "."] {
-      expect_refusal(
-        "old new",
-        "inside the translation",
-        "--put guide/leihoa.png={to}",
-        exit_code: 2,
-      )
+      expect_wrong_command_line("old new eu --put guide/leihoa.png={to}", "inside the translation")
     }
   })
 }
@@ -1633,8 +1640,11 @@ test "an interrupted job keeps its puts, and refuses any other" with scenarios {
     main_host().edit_disk(disk => { disk.denied = ["eu/x"] })
     expect run_command("apply old new eu --put a/g=y/g").stderr.contains("apply again to finish")
     main_host().edit_disk(disk => { disk.denied = [] })
-    for puts in ["--put a/g=z/g", "--put a/h=a/h", "--put a/g=y/g --put a/h=y/h"] {
-      expect_refusal("old new", "it wasn't given this --put for a/", puts)
+    for (puts, from) in [("a/g=z/g", "a/g"), ("a/h=a/h", "a/h"), ("a/g=y/g --put a/h=y/h", "a/h")] {
+      expect_refusal(
+        "old new eu --put {puts}",
+        "an interrupted job has to be finished first, and it wasn't given this --put for {from}",
+      )
     }
 
     expect run_command("apply old new eu {each("", "--put a/g=y/g")}").exit_code == 0
@@ -1647,7 +1657,7 @@ test "a --put that comes after its job moves nothing, and gets a warning" with s
     expect run_command("apply old new eu {each("", "--put a/g=x/g")}").exit_code == 0
     from = each("a/g", "x/g")
     expect run_command("apply old new eu --put {from}=y/g") == CommandResult {
-      stdout: "The translation has already followed this reorganization.\n",
+      stdout: already_followed,
       stderr: "follow: the job is already done, so the --put for {from} wasn't used\n",
     }
 
@@ -1657,7 +1667,7 @@ test "a --put that comes after its job moves nothing, and gets a warning" with s
 
 test "a --put holds for one job, and the next can have its own" with scenarios {
   with_trees("a/1=A", "x/1=A", "a/1 a/g a/h", () => {
-    write_original("newer", "y/1=A")
+    write_files("newer", pages("y/1=A"))
     expect run_command("apply old new eu --put a/g=x/k").exit_code == 0
     for _ in 0..2 {
       expect run_command("apply new newer eu --put x/h=h").stderr == ""
@@ -1687,7 +1697,7 @@ test "of two jobs at once that put an extra in different places, only one is don
 }
 
 test "the help shows --put" with scenarios {
-  with_trees("", "", "", () => {
+  with_files([], "", () => {
     expect run_command("{each("", "plan", "apply", "links")} --help").stdout
       .contains("--put FROM=TO")
   })
@@ -1709,10 +1719,10 @@ fn ApiPage.text(self, title: Str, line: Line) -> Text {
 }
 
 test "a page that keeps its title and its template is never moved or replaced by a neighbor" (
-  pages: ApiPages,
+  api: ApiPages,
 ) with scenarios {
   with_trees("readme=R", "readme=R", "readme", () => {
-    for i, page in pages {
+    for i, page in api {
       path = page.path("p{i}")
       if page.history is not :added {
         write_file("old/{path}", page.text("f{i}", page.old_line))
@@ -1726,13 +1736,13 @@ test "a page that keeps its title and its template is never moved or replaced by
     }
 
     expect run_command("apply old new eu").exit_code == 0
-    for i, page in pages {
+    for i, page in api {
       if page.history is not :kept { continue }
 
       // It can only be split if the line that it quoted has gone to another page.
       path = page.path("p{i}")
       has_line_left = page.new_line != page.old_line
-        and pages.any(other => other.history is not :dropped and other.new_line == page.old_line)
+        and api.any(other => other.history is not :dropped and other.new_line == page.old_line)
       is_split = has_line_left and read_file("eu/_review/1/split/{path}") == path
       expect read_file("eu/{path}") == if is_split { none } else { path }
     }
@@ -1740,32 +1750,34 @@ test "a page that keeps its title and its template is never moved or replaced by
 }
 
 test "a page that keeps its title is still split if a neighbor gains its text" with scenarios {
-  with_trees("", "", "a.md b.md", () => {
-    template = words("template", 200)
-    write_files([
-      ("old/a.md", "# a\n" + words("about", 30) + template + words("source", 30)),
-      ("new/a.md", "# a\n" + words("about", 30) + template),
-      ("old/b.md", "# b\n" + template),
-      ("new/b.md", "# b\n" + template + words("source", 30)),
-    ])
+  template = words("template", 200)
+  originals: List<File> = [
+    ("old/a.md", "# a\n" + words("about", 30) + template + words("source", 30)),
+    ("new/a.md", "# a\n" + words("about", 30) + template),
+    ("old/b.md", "# b\n" + template),
+    ("new/b.md", "# b\n" + template + words("source", 30)),
+  ]
+  with_files(originals, "a.md b.md", () => {
     expect run_command("apply old new eu").exit_code == 0
     expect whereabouts() == ["a.md>_review/1/split/a.md", "b.md>b.md"]
   })
 }
 
 test "the report says why each page has no one place to go" with scenarios {
-  with_trees("index.md=I", "index.md=I", "index.md a.md cut.md one.md two.md", () => {
-    write_files([
-      ("old/a.md", words("about", 30)),
-      ("new/x/a.md", words("about", 30)),
-      ("new/y/a.md", words("about", 30)),
-      ("old/cut.md", words("cut", 90)),
-      ("new/cut.md", words("fresh", 30)),
-      ("new/rest.md", words("cut", 30)),
-      ("old/one.md", words("one", 30)),
-      ("old/two.md", words("two", 30)),
-      ("new/both.md", words("one", 30) + words("two", 30)),
-    ])
+  originals: List<File> = [
+    ("old/index.md", words("index", 30)),
+    ("new/index.md", words("index", 30)),
+    ("old/a.md", words("about", 30)),
+    ("new/x/a.md", words("about", 30)),
+    ("new/y/a.md", words("about", 30)),
+    ("old/cut.md", words("cut", 90)),
+    ("new/cut.md", words("fresh", 30)),
+    ("new/rest.md", words("cut", 30)),
+    ("old/one.md", words("one", 30)),
+    ("old/two.md", words("two", 30)),
+    ("new/both.md", words("one", 30) + words("two", 30)),
+  ]
+  with_files(originals, "index.md a.md cut.md one.md two.md", () => {
     expect run_command("plan old new eu").stdout == """
       For review, in _review/1/:
         a.md: no single match, but see x/a.md, y/a.md
@@ -1780,20 +1792,20 @@ test "the report says why each page has no one place to go" with scenarios {
 }
 
 test "versions that each catch up with the next stay, even if the last is split" with scenarios {
-  with_trees("", "", "v1/a.md v2/a.md v3/a.md stable/mail.md dev/mail.md", () => {
-    write_files([
-      ("old/v1/a.md", words("install", 60)),
-      ("old/v2/a.md", words("install", 65)),
-      ("old/v3/a.md", words("install", 70)),
-      ("new/v1/a.md", words("install", 65)),
-      ("new/v2/a.md", words("install", 70)),
-      ("new/v3/a.md", words("install", 75)),
-      ("old/stable/mail.md", words("mail", 80)),
-      ("old/dev/mail.md", words("mail", 100)),
-      ("new/stable/mail.md", words("mail", 100)),
-      ("new/dev/mail.md", words("mail", 40) + words("mail", 100, first: 81)),
-      ("new/dev/spam.md", words("mail", 80, first: 41)),
-    ])
+  originals: List<File> = [
+    ("old/v1/a.md", words("install", 60)),
+    ("old/v2/a.md", words("install", 65)),
+    ("old/v3/a.md", words("install", 70)),
+    ("new/v1/a.md", words("install", 65)),
+    ("new/v2/a.md", words("install", 70)),
+    ("new/v3/a.md", words("install", 75)),
+    ("old/stable/mail.md", words("mail", 80)),
+    ("old/dev/mail.md", words("mail", 100)),
+    ("new/stable/mail.md", words("mail", 100)),
+    ("new/dev/mail.md", words("mail", 40) + words("mail", 100, first: 81)),
+    ("new/dev/spam.md", words("mail", 80, first: 41)),
+  ]
+  with_files(originals, "v1/a.md v2/a.md v3/a.md stable/mail.md dev/mail.md", () => {
     expect run_command("plan old new eu").stdout == """
       For review, in _review/1/:
         dev/mail.md: split into dev/mail.md, dev/spam.md
@@ -1825,7 +1837,7 @@ test "extras are carried, kept or held, and a later --put moves none of them" wi
       """
     expect run_command("apply old new eu") == CommandResult { stdout }
     expect run_command("apply old new eu --put u/oharrak.txt=oharrak.txt") == CommandResult {
-      stdout: "The translation has already followed this reorganization.\n",
+      stdout: already_followed,
       stderr: "follow: the job is already done, so the --put for u/oharrak.txt wasn't used\n",
     }
 
@@ -1872,14 +1884,14 @@ test "a --put to an untranslated page's path is held, and the rest follows" with
 test "a command with several faults is refused for the first of them" with scenarios {
   with_trees("a=A d/1.md=B", "x=A d/1.md=B", "a d/1.md", () => {
     expect run_command("apply old new eu").exit_code == 0
-    for top in ["other", "eu/other"] { write_original(top, "z=Z") }
+    for top in ["other", "eu/other"] { write_files(top, pages("z=Z")) }
     main_host().edit_disk(disk => disk.mount("eu/d"))
 
     put_a_page = "--put d/1.md=bat.md"
-    expect_refusal("old eu/other", "inside one another", put_a_page)
-    expect_refusal("old other", "has moved on from BEFORE", put_a_page)
-    expect_refusal("new other", "d/1.md is not an extra", put_a_page)
-    expect_refusal("new other", "\"eu/d\"")
+    expect_refusal("old eu/other eu {put_a_page}", overlapping)
+    expect_refusal("old other eu {put_a_page}", moved_on)
+    expect_refusal("new other eu {put_a_page}", "d/1.md is not an extra")
+    expect_refusal("new other eu", `"eu/d": the two are on different disks`)
   })
 }
 

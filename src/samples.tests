@@ -13,8 +13,11 @@ pub fn prose(letters: Str) -> Text {
   text
 }
 
+// A path and its contents.
+pub type File = (Text, Text)
+
 // Each word is a file and the letters of its paragraphs, as in "guide/intro=ABC".
-pub fn pages(files: Str) -> List<(Text, Text)> {
+pub fn pages(files: Str) -> List<File> {
   files.words().map(word => {
     (path, some(letters)) = word.cut('=') else panic("a file has an =")
     ("{path}", prose(letters))
@@ -23,7 +26,7 @@ pub fn pages(files: Str) -> List<(Text, Text)> {
 
 pub fn manual(files: Str) -> Manual { manual_of(pages(files)) }
 
-pub fn manual_of(files: [(Text, Text)]) -> Manual {
+pub fn manual_of(files: [File]) -> Manual {
   var made = Manual.new()
   for (path, text) in files { made.add(path, fingerprints.of(text), titles.of(path, text)) }
   made
