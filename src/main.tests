@@ -1,4 +1,4 @@
-// These tests run the real main on a simulated machine.
+// Helpers for the tests in end_to_end/, which run the real main on a simulated machine.
 import codec
 import file_details
 import io
@@ -8,18 +8,14 @@ import server/scenarios {
   write_file,
 }
 import ./names { Move }
-import ./legs
 import ./planning
-import ./samples { File, pages }
+import ./samples { File, pages, words }
 import ./stories { Plot, Story }
 import ./tracing
-
-fn write_files(top: Str, files: [File]) {
-  for (path, text) in files { write_file("{top}/{path}", text) }
-}
+import ./legs
 
 // Each word of `translation` is a file in eu/, which holds its first path.
-fn with_files(originals: [File], translation: Str, scene: fn()) {
+pub fn with_files(originals: [File], translation: Str, scene: fn()) {
   scenarios.run(main, autostart: false, () => {
     write_files(".", originals)
     for path in translation.words() { write_file("eu/{path}", path) }
@@ -28,12 +24,50 @@ fn with_files(originals: [File], translation: Str, scene: fn()) {
 }
 
 // The originals are in old/ and new/, and are written as for `samples.pages`.
-fn with_trees(before: Str, after: Str, translation: Str, scene: fn()) {
+pub fn with_trees(before: Str, after: Str, translation: Str, scene: fn()) {
   with_files(in_folder("old", pages(before)) + in_folder("new", pages(after)), translation, scene)
 }
 
-fn in_folder(top: Str, files: [File]) -> List<File> {
+pub fn in_folder(top: Str, files: [File]) -> List<File> {
   files.map(((path, text)) => ("{top}/{path}", copy text))
+}
+
+// A swap is the change that a repeat would undo.
+pub fn with_swap(scene: fn()) {
+  with_trees("a=A b=B d/c=C e=E", "a=B b=A x/c=C", "a b d/c d/g e", scene)
+}
+
+pub const after_swap: List<Text> = ["a>b", "b>a", "d/c>x/c", "d/g>x/g", "e>_review/1/dropped/e"]
+
+// Each file holds its first path. One that's named "link" is a symbolic link to that instead.
+// If the story's folders are plainly wrong, this checks that they're refused, in place of the
+// scene.
+pub fn with_story(story: Story, scene: fn()) {
+  with_trees(story.before, story.after, "", () => {
+    for top in ["old", "new", "eu"] {
+      io.make_folders("./{top}") catch e { panic("{e}") }
+    }
+
+    for path in story.entries() {
+      write_entry(path) catch e { panic("{e}") }
+    }
+
+    if story.refusal() is some(message) { expect_refusal("old new eu", message) } else { scene() }
+  })
+}
+
+fn write_entry(path: Str) {
+  top = io.Folder.open_to_edit("eu")
+  if path.ends_with("/") { return top.make_folders(names.parent(path)) }
+  if not path.ends_with("link") { return write_file("eu/{path}", path) }
+
+  if path.has('/') { top.make_folders(names.parent(path)) }
+  file_details.make_symlink_below(top, path, path)
+  top.sync(names.parent(path))
+}
+
+pub fn write_files(top: Str, files: [File]) {
+  for (path, text) in files { write_file("{top}/{path}", text) }
 }
 
 fn write_journal(hex: Str) {
@@ -41,21 +75,20 @@ fn write_journal(hex: Str) {
 }
 
 // Each job is a BEFORE and an AFTER, and has to succeed.
-fn apply_jobs(jobs: [Str]) {
+pub fn apply_jobs(jobs: [Str]) {
   for operands in jobs { expect run_command("apply {operands} eu").exit_code == 0 }
 }
 
-const already_followed = "The translation has already followed this reorganization.\n"
+pub fn all_files() -> Map<Text, List<u8>> { main_host().edit_disk(disk => copy disk.files) }
 
-const moved_on =
-  "the translation has moved on from BEFORE, so use the last run's AFTER in its place"
-
-const overlapping = "the translation and the original can't be inside one another"
-
-fn all_files() -> Map<Text, List<u8>> { main_host().edit_disk(disk => copy disk.files) }
+pub fn original_files() -> Map<Text, List<u8>> {
+  var files = all_files()
+  files.retain((path, _) => not path.starts_with("eu/"))
+  files
+}
 
 // Returns each translated file's contents, which are its first path, and the path that it has now.
-fn translated_files() -> List<Move> {
+pub fn translated_files() -> List<Move> {
   all_files()
     .filter_map((full_path, contents) => {
       path = try full_path.strip_prefix("eu/")
@@ -65,9 +98,77 @@ fn translated_files() -> List<Move> {
     .sorted_by(file => file.from)
 }
 
-fn whereabouts() -> List<Text> { translated_files().map(file => "{file.from}>{file.to}") }
+pub fn whereabouts() -> List<Text> { translated_files().map(file => "{file.from}>{file.to}") }
 
-fn has_folder(path: Str) -> Bool { main_host().edit_disk(disk => disk.is_folder(path)) }
+pub fn has_folder(path: Str) -> Bool { main_host().edit_disk(disk => disk.is_folder(path)) }
+
+// Describes all that's in the translation, apart from the journal and the reports.
+pub fn survey() -> List<Text> {
+  {
+    top = io.Folder.open_to_read("eu")
+    top
+      .walk(enter: path => path != ".follow")
+      .filter(entry => entry.name != ".follow" and not entry.name.ends_with("/report.txt"))
+      .map(entry => match entry.stat.kind {
+        :folder => "{entry.name}/"
+        :link => "{entry.name} links to {file_details.link_target_in(top, entry.name).utf8_lossy()}"
+        else => "{entry.name} holds {top.read(entry.name).utf8_lossy()}"
+      })
+      .sorted()
+  } catch e {
+    panic("{e}")
+  }
+}
+
+// Returns how `survey` ends the line for a file or a link, wherever that is now.
+pub fn identity(first_path: Str) -> Text {
+  if first_path.ends_with("link") { " links to {first_path}" } else { " holds {first_path}" }
+}
+
+// Returns what `survey` should find once the story's job is done.
+pub fn last_survey(story: Story) -> List<Text> {
+  var lines = Set<Text>()
+  for (from, to) in story.endings {
+    lines.extend(stories.folders_above(to)[1..])
+    if not from.ends_with("/") { lines.add(to + identity(from)) }
+  }
+
+  lines.keys().sorted()
+}
+
+pub fn expect_refusal(arguments: Str, reason: Str) {
+  for result in try_each_command(arguments) {
+    expect result == CommandResult { exit_code: 1, stderr: "follow: {reason}\n" }
+  }
+}
+
+pub fn expect_wrong_command_line(arguments: Str, mention: Str) {
+  for result in try_each_command(arguments) {
+    expect result.exit_code == 2 and result.stdout == "" and result.stderr.contains(mention)
+  }
+}
+
+// None of the commands may change anything.
+fn try_each_command(arguments: Str) -> List<CommandResult> {
+  (files, entries, had_journal) = (all_files(), survey(), has_folder("eu/.follow"))
+  ["plan", "apply", "links"].map(command => {
+    result = run_command("{command} {arguments}")
+    expect all_files() == files and survey() == entries and has_folder("eu/.follow") == had_journal
+    result
+  })
+}
+
+pub const already_followed = "The translation has already followed this reorganization.\n"
+
+pub const moved_on =
+  "the translation has moved on from BEFORE, so use the last run's AFTER in its place"
+
+pub const no_record = CommandResult {
+  exit_code: 1,
+  stderr: "follow: no record of this job's links\n",
+}
+
+const overlapping = "the translation and the original can't be inside one another"
 
 fn with_basque_manual(scene: fn()) {
   with_trees(
@@ -124,199 +225,6 @@ test "applying makes the planned moves" with scenarios {
     ]
     expect read_file("eu/_review/1/report.txt") == basque_report
     expect not ["eu/guide", "eu/misc", "eu/_review/1/moving"].any(folder => has_folder(folder))
-  })
-}
-
-test "a page of which only a part lives on is reported with that part" with scenarios {
-  with_trees("a=ABC", "a=Z x=A", "a", () => {
-    expect run_command("plan old new eu").stdout.contains("  a: part of it went to x\n")
-  })
-}
-
-// Sentences that are short enough for the weight of their phrases to matter.
-const installing =
-  "Download the installer from our site and run it as an administrator on every machine.\n"
-
-const settings =
-  "Open the settings window, choose a language, and press the green button to save it.\n"
-
-const trouble =
-  "When something goes wrong, read the log file first and then write to the mailing list.\n"
-
-const shortcuts =
-  "Each keyboard shortcut can be changed, and the defaults suit most people well enough.\n"
-
-test "a translation isn't renamed to a one-page edition" with scenarios {
-  var originals: List<File> = [
-    ("old/g/a.md", installing + settings + trouble),
-    ("old/g/b.md", shortcuts),
-    ("new/g/b.md", shortcuts),
-    ("new/g/x.md", installing),
-    ("new/g/y.md", settings),
-    ("new/g/z.md", trouble),
-    ("new/all.md", installing + settings + trouble + shortcuts),
-  ]
-  if each(false, true) {
-    originals.push(("old/all.md", shortcuts + installing + settings + trouble))
-  }
-
-  with_files(originals, "g/a.md g/b.md", () => {
-    expect run_command("plan old new eu").stdout == """
-      For review, in _review/1/:
-        g/a.md: split into g/x.md, g/y.md, g/z.md
-
-      0 following, 1 for review, 1 staying.
-
-      """
-  })
-}
-
-// Returns a line such as "install1 install2 install3".
-fn words(stem: Str, last: Size, first: Size = 1) -> Text {
-  List.filled_by(last + 1 - first, i => "{stem}{first + i}").join(" ") + "\n"
-}
-
-test "a stable page that catches up with dev stays, and so does dev's" with scenarios {
-  originals: List<File> = [
-    ("old/stable/install.md", words("install", 60)),
-    ("old/dev/install.md", words("install", 65)),
-    ("new/stable/install.md", words("install", 65)),
-    ("new/dev/install.md", words("install", each(70, 65))),
-  ]
-  with_files(originals, "stable/install.md dev/install.md dev/oharrak.txt", () => {
-    files = all_files()
-    expect run_command("{each("plan", "apply")} old new eu")
-      == CommandResult { stdout: "0 following, 0 for review, 3 staying.\n" }
-    expect all_files() == files
-  })
-}
-
-test "an exact swap, and a release made by renaming folders, are followed" with scenarios {
-  originals: List<File> = [
-    ("old/stable/install.md", words("install", 60)),
-    ("old/dev/install.md", words("install", 65)),
-    ("new/v1/install.md", words("install", 60)),
-    ("new/stable/install.md", words("install", 65)),
-    ("old/sync/mac.md", words("sync", 60)),
-    ("old/sync/unix.md", words("sync", 65)),
-    ("new/sync/mac.md", words("sync", 65)),
-    ("new/sync/unix.md", words("sync", 60)),
-  ]
-  with_files(originals, "stable/install.md dev/install.md sync/mac.md sync/unix.md", () => {
-    expect run_command("plan old new eu").stdout == """
-      Folder moves:
-        dev/ -> stable/
-        stable/ -> v1/
-
-      Exceptions:
-        sync/mac.md -> sync/unix.md
-        sync/unix.md -> sync/mac.md
-
-      4 following, 0 for review, 0 staying.
-
-      """
-  })
-}
-
-fn command_page(name: Str, line: Int) -> Text {
-  """
-    # {name}
-    This command is part of the standard set, and takes the usual options.
-    [Source](../cli.c#L{line}-L{line + 9}) on the web.
-
-    """
-}
-
-test "pages from one template stay when only their line numbers shift" with scenarios {
-  var originals = List<File>(), translation = ""
-  for i, name in "add cat cp cut df du ls mv rm tar".words().list() {
-    originals.push(("old/api/{name}.md", command_page(name, 10 * i + 10)))
-    originals.push(("new/api/{name}.md", command_page(name, 10 * i + 20)))
-    translation.add(" api/{name}.md")
-  }
-
-  with_files(originals, translation, () => {
-    expect run_command("plan old new eu")
-      == CommandResult { stdout: "0 following, 0 for review, 10 staying.\n" }
-  })
-}
-
-fn chapter_page(title: Str, length: Size) -> Text {
-  (menu, body) = (words("menu", 80), words(title.lower_ascii(), length))
-  "<title>{title}</title>\n<nav>{menu.trim()}</nav>\n<p>{body.trim()}</p>\n"
-}
-
-test "renumbered chapters follow, though they're mostly their template" with scenarios {
-  var originals: List<File> = [("new/ch1.html", chapter_page("Preface", 12))]
-  for i, title in ["Start", "Mail", "Chat", "Print", "Scan", "Backup"] {
-    originals.push(("old/ch{i + 1}.html", chapter_page(title, 12)))
-    originals.push(("new/ch{i + 2}.html", chapter_page(title, 13)))
-  }
-
-  with_files(originals, "ch1.html ch2.html ch3.html ch4.html ch5.html ch6.html", () => {
-    expect run_command("plan old new eu").stdout == """
-      Exceptions:
-        ch1.html -> ch2.html
-        ch2.html -> ch3.html
-        ch3.html -> ch4.html
-        ch4.html -> ch5.html
-        ch5.html -> ch6.html
-        ch6.html -> ch7.html
-
-      6 following, 0 for review, 0 staying.
-
-      """
-  })
-}
-
-test "a small page doesn't replace one that absorbed it and was split or shortened" with scenarios {
-  originals: List<File> = [
-    ("old/guide/install.md", words("install", 60)),
-    ("old/guide/proxy.md", words("proxy", 10)),
-    ("new/guide/install.md", words("install", 42) + words("proxy", 10)),
-    ("new/guide/upgrade.md", words("install", 60, first: 43)),
-    ("old/mail/setup.md", words("mail", 60)),
-    ("old/mail/spam.md", words("spam", 10)),
-    ("new/mail/setup.md", words("mail", 25) + words("spam", 10)),
-  ]
-  with_files(originals, "guide/install.md guide/proxy.md mail/setup.md mail/spam.md", () => {
-    expect run_command("plan old new eu").stdout == """
-      For review, in _review/1/:
-        guide/install.md: split into guide/install.md, guide/upgrade.md
-        guide/proxy.md: merged into guide/install.md
-        mail/spam.md: merged into mail/setup.md
-
-      0 following, 3 for review, 1 staying.
-
-      """
-  })
-}
-
-test "a small page doesn't replace one that absorbed it and has a copy" with scenarios {
-  translation =
-    "guide/install.md guide/proxy.md guide/tour.md mail/setup.md mail/spam.md print/setup.md"
-  originals: List<File> = [
-    ("old/guide/tour.md", words("tour", 20)),
-    ("new/guide/tour.md", words("tour", 20)),
-    ("old/guide/install.md", words("install", 60)),
-    ("old/guide/proxy.md", words("proxy", 10)),
-    ("new/guide/install.md", words("install", 60) + words("proxy", 10)),
-    ("new/legacy/install.md", words("install", 60)),
-    ("old/mail/setup.md", words("mail", 60)),
-    ("old/print/setup.md", words("mail", 60)),
-    ("old/mail/spam.md", words("spam", 10)),
-    ("new/print/setup.md", words("mail", 60)),
-    ("new/mail/setup.md", words("mail", 60) + words("spam", 10)),
-  ]
-  with_files(originals, translation, () => {
-    expect run_command("plan old new eu").stdout == """
-      For review, in _review/1/:
-        guide/proxy.md: merged into guide/install.md
-        mail/spam.md: merged into mail/setup.md
-
-      0 following, 2 for review, 4 staying.
-
-      """
   })
 }
 
@@ -394,13 +302,6 @@ test "a translation is accepted if it's empty, or shares any path" with scenario
     expect run_command("apply old new eu").exit_code == 0
   })
 }
-
-// A swap is the change that a repeat would undo.
-fn with_swap(scene: fn()) {
-  with_trees("a=A b=B d/c=C e=E", "a=B b=A x/c=C", "a b d/c d/g e", scene)
-}
-
-const after_swap: List<Text> = ["a>b", "b>a", "d/c>x/c", "d/g>x/g", "e>_review/1/dropped/e"]
 
 test "a second run moves nothing" with scenarios {
   with_swap(() => {
@@ -487,28 +388,6 @@ fn with_skipped_version(scene: fn()) {
   with_files(versions + logos, "a/1.md b/2.md b/3.md logo.png", () => {
     expect run_command("apply v2 v3 eu") == CommandResult { stdout: guessing_report }
     scene()
-  })
-}
-
-fn expect_refusal(arguments: Str, reason: Str) {
-  for result in try_each_command(arguments) {
-    expect result == CommandResult { exit_code: 1, stderr: "follow: {reason}\n" }
-  }
-}
-
-fn expect_wrong_command_line(arguments: Str, mention: Str) {
-  for result in try_each_command(arguments) {
-    expect result.exit_code == 2 and result.stdout == "" and result.stderr.contains(mention)
-  }
-}
-
-// None of the commands may change anything.
-fn try_each_command(arguments: Str) -> List<CommandResult> {
-  (files, entries, had_journal) = (all_files(), survey(), has_folder("eu/.follow"))
-  ["plan", "apply", "links"].map(command => {
-    result = run_command("{command} {arguments}")
-    expect all_files() == files and survey() == entries and has_folder("eu/.follow") == had_journal
-    result
   })
 }
 
@@ -802,72 +681,6 @@ test "whatever the trees, every file arrives where the plan says" (
   })
 }
 
-// Each file holds its first path. One that's named "link" is a symbolic link to that instead.
-// If the story's folders are plainly wrong, this checks that they're refused, in place of the
-// scene.
-fn with_story(story: Story, scene: fn()) {
-  with_trees(story.before, story.after, "", () => {
-    for top in ["old", "new", "eu"] {
-      io.make_folders("./{top}") catch e { panic("{e}") }
-    }
-
-    for path in story.entries() {
-      write_entry(path) catch e { panic("{e}") }
-    }
-
-    if story.refusal() is some(message) { expect_refusal("old new eu", message) } else { scene() }
-  })
-}
-
-fn write_entry(path: Str) {
-  top = io.Folder.open_to_edit("eu")
-  if path.ends_with("/") { return top.make_folders(names.parent(path)) }
-  if not path.ends_with("link") { return write_file("eu/{path}", path) }
-
-  if path.has('/') { top.make_folders(names.parent(path)) }
-  file_details.make_symlink_below(top, path, path)
-  top.sync(names.parent(path))
-}
-
-// Describes all that's in the translation, apart from the journal and the reports.
-fn survey() -> List<Text> {
-  {
-    top = io.Folder.open_to_read("eu")
-    top
-      .walk(enter: path => path != ".follow")
-      .filter(entry => entry.name != ".follow" and not entry.name.ends_with("/report.txt"))
-      .map(entry => match entry.stat.kind {
-        :folder => "{entry.name}/"
-        :link => "{entry.name} links to {file_details.link_target_in(top, entry.name).utf8_lossy()}"
-        else => "{entry.name} holds {top.read(entry.name).utf8_lossy()}"
-      })
-      .sorted()
-  } catch e {
-    panic("{e}")
-  }
-}
-
-// Returns how `survey` ends the line for a file or a link, wherever that is now.
-fn identity(first_path: Str) -> Text {
-  if first_path.ends_with("link") { " links to {first_path}" } else { " holds {first_path}" }
-}
-
-fn Story.last_survey(self) -> List<Text> {
-  var lines = Set<Text>()
-  for (from, to) in @endings {
-    lines.extend(stories.folders_above(to)[1..])
-    if not from.ends_with("/") { lines.add(to + identity(from)) }
-  }
-
-  lines.keys().sorted()
-}
-
-fn original_files() -> Map<Text, List<u8>> {
-  var files = all_files()
-  files.retain((path, _) => not path.starts_with("eu/"))
-  files
-}
-
 test "every file, link and folder ends where the story says" (plot: Plot) with scenarios {
   set_time_limit(120s)
   story = stories.tell(plot)
@@ -876,7 +689,7 @@ test "every file, link and folder ends where the story says" (plot: Plot) with s
     planned = run_command("plan old new eu")
     expect survey() == untouched and not has_folder("eu/.follow")
     expect run_command("apply old new eu") == CommandResult { stdout: planned.stdout }
-    expect survey() == story.last_survey()
+    expect survey() == last_survey(story)
     expect original_files() == originals
   })
 }
@@ -892,7 +705,7 @@ test "whatever the story, a stray file doesn't make the job run again" (
     write_file("old/.DS_Store", "one stray")
     if is_in_both { write_file("new/.DS_Store", "another") }
     _ = run_command("apply old new eu")
-    expect survey() == story.last_survey()
+    expect survey() == last_survey(story)
   })
 }
 
@@ -1066,12 +879,12 @@ fn check_recovery(story: Story, tries: Int = 1, review: Str = "_review/1") {
     result = simulate(() => run_command("apply old new eu"))
     lines = survey()
     for path in files { expect lines.any(line => line.ends_with(identity(path))) }
-    if result.exit_code == 0 { expect lines == story.last_survey() }
+    if result.exit_code == 0 { expect lines == last_survey(story) }
   }
 
   expect run_command("apply old new eu").exit_code == 0
   power_loss()
-  expect survey() == story.last_survey()
+  expect survey() == last_survey(story)
   is_anything_held = story.endings.any(((_, to)) => names.is_within(to, review))
   expect read_file("eu/{report}") == if is_anything_held { plan } else { none }
   expect original_files() == originals
@@ -1259,7 +1072,7 @@ test "renumbered chapters, untranslated pages and places outside are all mended"
   before = "ch1/index.md=A ch2/index.md=B about.html=C top.md=T"
   after = "ch1/index.md=P ch2/index.md=A ch3/index.md=B site/about.html=C top.md=T"
   with_trees(before, after, "", () => {
-    for path in ["old/key map.md", "new/ref/keys (all).md"] { write_file(path, shortcuts) }
+    for path in ["old/key map.md", "new/ref/keys (all).md"] { write_file(path, words("key", 14)) }
     first_chapter = """
       [Hurrengoa](../ch2/index.md)
       `[kodea](../ch2/index.md)`
@@ -1327,8 +1140,6 @@ test "a page that can't be read still moves, with a warning" with scenarios {
     expect run_command("apply old new eu").stderr == ""
   })
 }
-
-const no_record = CommandResult { exit_code: 1, stderr: "follow: no record of this job's links\n" }
 
 const linked_report = """
   Folder moves:
@@ -1629,9 +1440,9 @@ test "with some extras put by hand, everything ends where the story says" (
   with_story(story, () => {
     planned = run_command("plan old new eu {options}")
     expect run_command("apply old new eu {options}") == CommandResult { stdout: planned.stdout }
-    expect survey() == story.last_survey()
+    expect survey() == last_survey(story)
     expect run_command("apply old new eu {options}").exit_code == 0
-    expect survey() == story.last_survey()
+    expect survey() == last_survey(story)
   })
 }
 
@@ -1700,119 +1511,6 @@ test "the help shows --put" with scenarios {
   with_files([], "", () => {
     expect run_command("{each("", "plan", "apply", "links")} --help").stdout
       .contains("--put FROM=TO")
-  })
-}
-
-// Each page of an API manual has a title of its own, and quotes a line of the source.
-data ApiPage { is_html: Bool, old_line: Line, new_line: Line, history: ApiHistory }
-type Line = Int where 0 <= it <= 4
-type ApiHistory = kept | dropped | renamed | added
-type ApiPages = List<ApiPage> where 2 <= it.size <= 8
-
-fn ApiPage.path(self, name: Str) -> Text {
-  name + if @is_html { ".html" } else { ".md" }
-}
-
-fn ApiPage.text(self, title: Str, line: Line) -> Text {
-  heading = if @is_html { "<title>{title}</title>" } else { "# {title}" }
-  "{heading}\n{words("template", 60)}{words("line{line}x", 8)}"
-}
-
-test "a page that keeps its title and its template is never moved or replaced by a neighbor" (
-  api: ApiPages,
-) with scenarios {
-  with_trees("readme=R", "readme=R", "readme", () => {
-    for i, page in api {
-      path = page.path("p{i}")
-      if page.history is not :added {
-        write_file("old/{path}", page.text("f{i}", page.old_line))
-        write_file("eu/{path}", path)
-      }
-
-      if page.history is not :dropped {
-        new_path = if page.history is :renamed { page.path("renamed{i}") } else { copy path }
-        write_file("new/{new_path}", page.text("f{i}", page.new_line))
-      }
-    }
-
-    expect run_command("apply old new eu").exit_code == 0
-    for i, page in api {
-      if page.history is not :kept { continue }
-
-      // It can only be split if the line that it quoted has gone to another page.
-      path = page.path("p{i}")
-      has_line_left = page.new_line != page.old_line
-        and api.any(other => other.history is not :dropped and other.new_line == page.old_line)
-      is_split = has_line_left and read_file("eu/_review/1/split/{path}") == path
-      expect read_file("eu/{path}") == if is_split { none } else { path }
-    }
-  })
-}
-
-test "a page that keeps its title is still split if a neighbor gains its text" with scenarios {
-  template = words("template", 200)
-  originals: List<File> = [
-    ("old/a.md", "# a\n" + words("about", 30) + template + words("source", 30)),
-    ("new/a.md", "# a\n" + words("about", 30) + template),
-    ("old/b.md", "# b\n" + template),
-    ("new/b.md", "# b\n" + template + words("source", 30)),
-  ]
-  with_files(originals, "a.md b.md", () => {
-    expect run_command("apply old new eu").exit_code == 0
-    expect whereabouts() == ["a.md>_review/1/split/a.md", "b.md>b.md"]
-  })
-}
-
-test "the report says why each page has no one place to go" with scenarios {
-  originals: List<File> = [
-    ("old/index.md", words("index", 30)),
-    ("new/index.md", words("index", 30)),
-    ("old/a.md", words("about", 30)),
-    ("new/x/a.md", words("about", 30)),
-    ("new/y/a.md", words("about", 30)),
-    ("old/cut.md", words("cut", 90)),
-    ("new/cut.md", words("fresh", 30)),
-    ("new/rest.md", words("cut", 30)),
-    ("old/one.md", words("one", 30)),
-    ("old/two.md", words("two", 30)),
-    ("new/both.md", words("one", 30) + words("two", 30)),
-  ]
-  with_files(originals, "index.md a.md cut.md one.md two.md", () => {
-    expect run_command("plan old new eu").stdout == """
-      For review, in _review/1/:
-        a.md: no single match, but see x/a.md, y/a.md
-        cut.md: part of it went to rest.md
-        one.md: merged into both.md
-        two.md: merged into both.md
-
-      0 following, 4 for review, 1 staying.
-
-      """
-  })
-}
-
-test "versions that each catch up with the next stay, even if the last is split" with scenarios {
-  originals: List<File> = [
-    ("old/v1/a.md", words("install", 60)),
-    ("old/v2/a.md", words("install", 65)),
-    ("old/v3/a.md", words("install", 70)),
-    ("new/v1/a.md", words("install", 65)),
-    ("new/v2/a.md", words("install", 70)),
-    ("new/v3/a.md", words("install", 75)),
-    ("old/stable/mail.md", words("mail", 80)),
-    ("old/dev/mail.md", words("mail", 100)),
-    ("new/stable/mail.md", words("mail", 100)),
-    ("new/dev/mail.md", words("mail", 40) + words("mail", 100, first: 81)),
-    ("new/dev/spam.md", words("mail", 80, first: 41)),
-  ]
-  with_files(originals, "v1/a.md v2/a.md v3/a.md stable/mail.md dev/mail.md", () => {
-    expect run_command("plan old new eu").stdout == """
-      For review, in _review/1/:
-        dev/mail.md: split into dev/mail.md, dev/spam.md
-
-      0 following, 1 for review, 4 staying.
-
-      """
   })
 }
 

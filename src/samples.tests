@@ -31,3 +31,8 @@ pub fn manual_of(files: [File]) -> Manual {
   for (path, text) in files { made.add(path, fingerprints.of(text), titles.of(path, text)) }
   made
 }
+
+// Returns a line such as "install1 install2 install3".
+pub fn words(stem: Str, last: Size, first: Size = 1) -> Text {
+  List.filled_by(last + 1 - first, i => "{stem}{first + i}").join(" ") + "\n"
+}
