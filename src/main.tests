@@ -72,7 +72,7 @@ pub fn write_files(top: Str, files: [File]) {
   for (path, text) in files { write_file("{top}/{path}", text) }
 }
 
-fn write_journal(hex: Str) {
+pub fn write_journal(hex: Str) {
   write_file("eu/.follow/journal", codec.from_hex(hex) else panic("it's hex"))
 }
 

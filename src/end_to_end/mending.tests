@@ -1,12 +1,11 @@
 // The patch, and the links that need a person.
-import codec
 import file_details
 import server/scenarios {
   CommandResult, check_concurrent, power_loss, read_file, run_command, write_file,
 }
 import ../main {
   all_files, apply_jobs, expect_refusal, has_folder, moved_on, no_record, translated_files,
-  whereabouts, with_files, with_trees, write_files,
+  whereabouts, with_files, with_trees, write_files, write_journal,
 }
 import ../samples { pages, words }
 
@@ -373,7 +372,7 @@ test "a job that the older program began is finished, but has no patch" with sce
       + "65766965772f312f6d6f76696e67837c0c8a3e354119ed01000060a102610ab81544622e6d64555f7265"
       + "766965772f312f6d6f76696e672f612e6d646063505f7265766965772f312f6d6f76696e67495f726576"
       + "6965772f31475f726576696577495f7265766965772f31"
-    write_file("eu/.follow/journal", codec.from_hex(saved) else panic("it's hex"))
+    write_journal(saved)
     during = run_command("links old new eu")
     expect during.exit_code == 1 and during.stdout == ""
     expect during.stderr.ends_with(no_record.stderr)

@@ -1,10 +1,9 @@
 // What the journal makes of a command that comes after other jobs.
-import codec
 import server/scenarios { CommandResult, read_file, remove_file, run_command, write_file }
 import ../main {
   after_swap, all_files, already_followed, apply_jobs, expect_refusal, in_folder, last_survey,
   moved_on, no_record, survey, whereabouts, with_files, with_story, with_swap, with_trees,
-  write_files,
+  write_files, write_journal,
 }
 import ../samples { File, pages }
 import ../stories { Plot }
@@ -201,7 +200,7 @@ test "a journal without its last BEFORE still knows the last command" with scena
       + "26abe585eaba68c5254348064161614178582038d1c3fea98da06f45c27fb1f17db5536177ac1250d43f"
       + "f26541a697b223a0ac5820192c4f8704fd164098b6637dc4d10b464ec4905f213f30be2f7c0e52ad9d8b"
       + "07e0"
-    write_file("eu/.follow/journal", codec.from_hex(saved) else panic("it's hex"))
+    write_journal(saved)
     expect run_command("apply v2 v3 eu").stdout.contains("already followed")
     expect_refusal("v0 v3 eu", "b was left behind, since the last job had another BEFORE")
     expect run_command("links v2 v3 eu") == no_record
@@ -219,7 +218,7 @@ test "a journal from before departures were recorded still stops a repeat" with 
   with_files(originals, "ch2/index.md ch3/index.md", () => {
     saved = "83a7667bc704ef58200e8edff3fc94ae4f389a4cb68d621504814594890d61f78d1c3b382e3736545e"
       + "58202ddee97fb7ba094fda89127edb4be3db7729499cbe91351657f12fcd61fe63f8e0"
-    write_file("eu/.follow/journal", codec.from_hex(saved) else panic("it's hex"))
+    write_journal(saved)
     expect run_command("apply old new eu").stdout.contains("already followed")
   })
 }
