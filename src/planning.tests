@@ -1,6 +1,6 @@
 import ./legs
-import ./samples { manual }
-import ./stories { Plot }
+import ./samples { manual, paragraph }
+import ./stories { Plot, Story }
 
 // Returns what happens to each entry: "old>new", "old" if it stays, or "old:reason" if it's held.
 // Each of `puts` is written as "old>new" too.
@@ -149,14 +149,14 @@ test "pages and extras go where a plain reading of the spec puts them" (pages: P
   var before = "", after = "", entries = List<Text>(), expected = List<Text?>()
   for i, page in pages {
     old_path = "{page.old_folder.prefix}page{i}"
-    text = Char(u8(Int('A') + i))
+    text = paragraph(i)
     before.add(" {old_path}={text}")
     new_path = page.new_folder.map(
       folder => "{folder.prefix}{if page.is_renamed { "renamed" } else { "page" }}{i}"
     )
     if new_path is some(path) {
       after.add(" {path}={text}")
-      if page.is_edited { after.push_char(text.lower_ascii()) }
+      if page.is_edited { after.add(text.lower_ascii()) }
     }
 
     entries.push(old_path)
@@ -176,20 +176,20 @@ test "pages and extras go where a plain reading of the spec puts them" (pages: P
   expect destinations(tracing.learn(manual(before), manual(after)), entries) == expected
 }
 
-test "through splits, merges and clashes, each entry ends where the story says" (plot: Plot) {
-  story = stories.tell(plot)
-  placements = plan(tracing.learn(manual(story.before), manual(story.after)), story.entries())
+fn expect_endings(story: Story) {
+  change = tracing.learn(manual(story.before), manual(story.after))
+  placements = plan(change, story.entries(), story.puts)
   expect placements.map(placement => (placement.from, legs.final_path(placement, "_review/1")))
     == story.endings
+}
+
+test "through splits, merges and clashes, each entry ends where the story says" (plot: Plot) {
+  expect_endings(stories.tell(plot))
 }
 
 test "with some extras put by hand, each entry ends where the story says" (
   plot: Plot,
   puts: stories.Puts,
 ) {
-  story = stories.tell(plot, puts)
-  change = tracing.learn(manual(story.before), manual(story.after))
-  placements = plan(change, story.entries(), story.puts)
-  expect placements.map(placement => (placement.from, legs.final_path(placement, "_review/1")))
-    == story.endings
+  expect_endings(stories.tell(plot, puts))
 }

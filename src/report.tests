@@ -1,4 +1,4 @@
-import ./samples { manual }
+import ./samples { listing, manual, paragraph }
 import ./stories { Plot, Story, folder_of, folders_above }
 import ./tracing
 
@@ -74,7 +74,7 @@ test "if the authors moved one folder, one move says it all" (
   for i, folder in ([moved] + folders).first_items(26) {
     from = "{prefix(folder)}{i}"
     to = if from.strip_prefix(prefix(moved)) is some(rest) { prefix(target) + rest } else { from }
-    text = Char(u8(Int('A') + i))
+    text = paragraph(i)
     story.before.add(" {from}={text}")
     story.after.add(" {to}={text}")
     story.endings.push((from, to))
@@ -117,14 +117,11 @@ test "a page that was matched by name only may be an exception too" {
 type Paragraphs = List<Name> where it.size <= 2
 type Files = List<(Name?, Name, Paragraphs)> where 2 <= it.size <= 8
 
-fn tree_of(files: Files) -> Map<Text, List<Name>> {
+fn tree_of(files: Files) -> Map<Text, Text> {
   Map.of(files, ((folder, name, paragraphs)) => {
-    (if folder is some(above) { "{above}/{name}.md" } else { "{name}.md" }, copy paragraphs)
+    path = if folder is some(above) { "{above}/{name}.md" } else { "{name}.md" }
+    (path, paragraphs.map(letter => letter.name).join(""))
   })
-}
-
-fn listing(tree: Map<Text, List<Name>>) -> Text {
-  tree.map((path, text) => "{path}={text.map(paragraph => paragraph.name).join("")}").join(" ")
 }
 
 test "a page that follows with none of its text is always listed" (older: Files, newer: Files) {
@@ -142,7 +139,7 @@ test "a page that follows with none of its text is always listed" (older: Files,
 
     if before[from] == after[to] {
       expect not listed.has(from)
-    } else if not before[from].any(paragraph => after[to].has(paragraph)) {
+    } else if not before[from].bytes.any(letter => after[to].bytes.has(letter)) {
       expect listed.get(from) == to
     }
   }

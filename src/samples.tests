@@ -13,6 +13,9 @@ pub fn prose(letters: Str) -> Text {
   text
 }
 
+// Returns the letter of a paragraph, counting from "A".
+pub fn paragraph(number: Int) -> Text { "{Char(u8(Int('A') + number))}" }
+
 // A path and its contents.
 pub type File = (Text, Text)
 
@@ -22,6 +25,11 @@ pub fn pages(files: Str) -> List<File> {
     (path, some(letters)) = word.cut('=') else panic("a file has an =")
     ("{path}", prose(letters))
   })
+}
+
+// Writes each path and its letters as `pages` reads them.
+pub fn listing(tree: Map<Text, Text>) -> Text {
+  tree.map((path, text) => "{path}={text}").join(" ")
 }
 
 pub fn manual(files: Str) -> Manual { manual_of(pages(files)) }

@@ -1,5 +1,6 @@
 // Drawn reorganizations, with what should become of the translation. That's worked out from what
 // the authors did and from the rules in NOTES.md, and uses none of the program's code.
+import ./samples { listing, paragraph }
 
 table Folder | prefix: Str {
   top        | ""
@@ -240,7 +241,3 @@ fn clash(one: Str, other: Str) -> Bool {
 fn fits(path: Str, tree: Map<Text, Text>) -> Bool { not tree.any((other, _) => clash(path, other)) }
 
 fn held(pile: Str, path: Str) -> Text { "_review/1/{pile}/{path}" }
-
-fn paragraph(number: Int) -> Text { "{Char(u8(Int('A') + number))}" }
-
-fn listing(tree: Map<Text, Text>) -> Text { tree.map((path, text) => "{path}={text}").join(" ") }

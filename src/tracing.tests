@@ -1,4 +1,4 @@
-import ./samples { manual }
+import ./samples { listing, manual, paragraph }
 
 fn fates(before: Str, after: Str) -> Text { fates_between(manual(before), manual(after)) }
 
@@ -129,7 +129,7 @@ type Pages = List<Page> where 2 <= it.size <= 12
 test "whatever was copied and moved around it, a page that's in its place stays" (pages: Pages) {
   var before = "", after = ""
   for i, page in pages {
-    (path, text) = ("{page.folder.prefix}{i}", Char(u8(Int('A') + i)))
+    (path, text) = ("{page.folder.prefix}{i}", paragraph(i))
     before.add(" {path}={text}")
     match page.history {
       :untouched => after.add(" {path}={text}")
@@ -161,22 +161,26 @@ test "a page goes with its folder if a new one in its place is only like it" {
 type Landing = a | x | y | deleted
 type Landings = List<Landing> where 1 <= it.size <= 12
 
+// Returns the text of a page with a paragraph for each landing, and the new files, which each begin
+// with what `onto` gives them.
+fn spread(landings: [Landing], onto: List<(Text, Text)>) -> (Text, Map<Text, Text>) {
+  var whole = "", files = Map.of_pairs(onto)
+  for i, landing in landings {
+    whole.add(paragraph(i))
+    if landing is not :deleted { files.get_or_insert(landing.name, "").add(paragraph(i)) }
+  }
+
+  (whole, files)
+}
+
 // A few phrases are lost at each cut, so this asks nothing between a sixth and a quarter.
 test "wherever a page's paragraphs go, it's split if enough of them left" (
   landings: Landings,
   is_path_in_use: Bool,
 ) {
-  var before = "a=", after = Map<Text, Text>()
-  if is_path_in_use { after["a"] = "z" }
-  for i, landing in landings {
-    text = Char(u8(Int('A') + i))
-    before.push_char(text)
-    if landing is not :deleted { after.get_or_insert(landing.name, "").push_char(text) }
-  }
-
+  (whole, after) = spread(landings, onto: if is_path_in_use { [("a", "z")] } else { [] })
   living = landings.filter(landing => landing is not :deleted)
-  listing = after.map((path, text) => "{path}={text}").join(" ")
-  fate = learn(manual(before), manual(listing)).fates["a"]
+  fate = learn(manual("a={whole}"), manual(listing(after))).fates["a"]
   match fate {
     :traced(to) => expect 4 * living.count(landing => landing.name != to) < landings.size
     :split(parts) => expect Set.of(parts) == Set.of(living.map(landing => "{landing.name}"))
@@ -192,15 +196,9 @@ test "wherever a page's paragraphs go, it's split if enough of them left" (
 
 test "a one-page edition neither hides a split nor makes one" (drawn: Landings) {
   landings = drawn.filter(landing => landing is not :deleted)
-  var whole = "", after: Map<Text, Text> = Map.of_pairs([("a", "z")])
-  for i, landing in landings {
-    text = Char(u8(Int('A') + i))
-    whole.push_char(text)
-    after.get_or_insert(landing.name, "").push_char(text)
-  }
-
-  listing = after.map((path, text) => "{path}={text}").join(" ")
-  change = learn(manual("a={whole} b=bc all={whole}bc"), manual("{listing} b=bc all={whole}bcz"))
+  (whole, after) = spread(landings, onto: [("a", "z")])
+  change =
+    learn(manual("a={whole} b=bc all={whole}bc"), manual("{listing(after)} b=bc all={whole}bcz"))
   if change.fates["a"] is :traced(to) and not landings.is_empty() {
     expect 4 * landings.count(landing => landing.name != to) < landings.size
   }
@@ -213,9 +211,9 @@ test "a one-page edition neither hides a split nor makes one" (drawn: Landings) 
 type Editions = Int where 0 <= it <= 2
 
 // Adds `count` files that each hold all of a manual's text, under a title of their own.
-fn with_editions(count: Editions, listing: Str) -> Text {
-  whole = listing.words().map(file => "{file.cut('=').1 else panic("a file has an =")}").join("")
-  listing + List.filled_by(count, i => " all{i}={i}{whole}").join("")
+fn with_editions(count: Editions, files: Str) -> Text {
+  whole = files.words().map(file => "{file.cut('=').1 else panic("a file has an =")}").join("")
+  files + List.filled_by(count, i => " all{i}={i}{whole}").join("")
 }
 
 test "whichever versions have one-page editions, a page is split just as it is without them" (
@@ -225,16 +223,10 @@ test "whichever versions have one-page editions, a page is split just as it is w
   new_editions: Editions,
 ) {
   // x is an old page that may take some paragraphs in, and y is a new one.
-  var whole = "", pages: Map<Text, Text> = Map.of_pairs([("b", "b"), ("x", "mnopqrstuvwxy")])
-  if remains_of_a { pages["a"] = "z" }
-  for i, landing in landings {
-    text = Char(u8(Int('A') + i))
-    whole.push_char(text)
-    if landing is not :deleted { pages.get_or_insert(landing.name, "").push_char(text) }
-  }
-
-  before = "a={whole} b=b x=mnopqrstuvwxy"
-  after = pages.map((path, text) => "{path}={text}").join(" ")
+  var others: List<(Text, Text)> = [("b", "b"), ("x", "mnopqrstuvwxy")]
+  if remains_of_a { others.push(("a", "z")) }
+  (whole, pages) = spread(landings, onto: others)
+  (before, after) = ("a={whole} b=b x=mnopqrstuvwxy", listing(pages))
   plain = learn(manual(before), manual(after)).fates["a"]
   change =
     learn(manual(with_editions(old_editions, before)), manual(with_editions(new_editions, after)))
@@ -247,7 +239,7 @@ type Places = List<(Folder, Name)> where 2 <= it.size <= 8
 
 test "every copy of a page counts, however many there are" (places: Places) {
   copies = Set.of(places.map(((folder, name)) => "{folder.prefix}{name.name}.md")).keys()
-  others = List.filled_by(copies.size, i => " {copies[i]}={Char(u8(Int('a') + i))}")
+  others = List.filled_by(copies.size, i => " {copies[i]}={paragraph(i).lower_ascii()}")
   change =
     learn(manual("old/page=I" + others.join("")), manual(copies.map(path => "{path}=I").join(" ")))
   for path in copies { expect change.fates[path] == :dropped }
@@ -344,12 +336,12 @@ table Wording | letters: Str {
 type Lookalikes = [Wording?; 5]
 
 fn listing_of(pages: Lookalikes) -> Text {
-  var listing = ""
+  var files = ""
   for i, page in pages {
-    if page is some(wording) { listing.add(" {i}/page={wording.letters}") }
+    if page is some(wording) { files.add(" {i}/page={wording.letters}") }
   }
 
-  listing
+  files
 }
 
 test "a page that's still whole in its place, and nowhere else, never gives way to another such" (
@@ -416,17 +408,15 @@ data Merger { host: Host, rest: Remainder, has_folder_moved: Bool, has_footer: B
 fn Merger.versions(self, small: Str, text: Str) -> (Manual, Manual) {
   (folder, footer) =
     (if @has_folder_moved { "h" } else { "g" }, if @has_footer { "fg" } else { "" })
-  var whole = "ab", parts: Map<Text, Text> = Map.of_pairs([("a", "ab")])
-  for i, landing in @rest {
-    paragraph = Char(u8(Int('A') + i))
-    whole.push_char(paragraph)
-    if landing is not :deleted { parts.get_or_insert(landing.name, "").push_char(paragraph) }
-  }
-
-  parts["a"].add("s")
+  (rest, parts) = spread(@rest, onto: [("a", "ab")])
+  whole = "ab{rest}"
   var before = "g/1=1{footer} g/2=2{footer} g/a={whole}{footer} {small}={text}{footer}"
   var after = "{folder}/1=1{footer} {folder}/2=2{footer}"
-  for name, part in parts { after.add(" {folder}/{name}={part}{footer}") }
+  for name, part in parts {
+    gained = if name == "a" { "s" } else { "" }
+    after.add(" {folder}/{name}={part}{gained}{footer}")
+  }
+
   if @host is :twinned { before.add(" copy/a={whole}{footer}") }
   if @host is not :plain { after.add(" copy/a={whole}{footer}") }
   (manual(before), manual(after))
@@ -456,13 +446,13 @@ test "a page never leaves its place for a file that took more text from another"
   for i, pieces in pages {
     before.add(" {Spot.all[i].name}=")
     for j, spots in pieces {
-      paragraph = Char(u8(Int('A') + 5 * i + j))
-      before.push_char(paragraph)
-      for spot in spots { after.get_or_insert(spot.name, "").push_char(paragraph) }
+      text = paragraph(5 * i + j)
+      before.add(text)
+      for spot in spots { after.get_or_insert(spot.name, "").add(text) }
     }
   }
 
-  change = learn(manual(before), manual(after.map((path, text) => "{path}={text}").join(" ")))
+  change = learn(manual(before), manual(listing(after)))
   for i, pieces in pages {
     :traced(to) = change.fates[Spot.all[i].name] else continue
     spot = Spot.from_name(to) else panic("a new file is a spot")

@@ -162,7 +162,7 @@ fn tree_of(files: [SampleFile]) -> Map<Text, Text> {
 
 // The files are in the order of a walk, which decides between two equal heirs of a split page.
 fn original_of(files: [SampleFile]) -> Text {
-  tree_of(files).map((path, text) => "{path}={text}").sorted().join(" ")
+  samples.listing(tree_of(files)).words().list().sorted().join(" ")
 }
 
 test "whatever the trees, every file arrives where the plan says" (

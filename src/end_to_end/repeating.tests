@@ -5,7 +5,7 @@ import ../main {
   moved_on, no_record, survey, whereabouts, with_files, with_story, with_swap, with_trees,
   write_files, write_journal,
 }
-import ../samples { File, pages }
+import ../samples { File, pages, paragraph }
 import ../stories { Plot }
 
 test "a second run moves nothing" with scenarios {
@@ -339,7 +339,7 @@ fn check_out_contents(wordings: [Wording; 2]) -> Text {
   write_files(top, pages("index=I"))
   for at, wording in wordings {
     if wording is :absent { continue }
-    write_files(top, pages("{at}={Char(u8(Int('A') + 2 * Int(wording) + at))}"))
+    write_files(top, pages("{at}={paragraph(2 * Int(wording) + at)}"))
   }
 
   top
