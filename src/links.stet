@@ -5,6 +5,7 @@ import ./names { Move }
 import ./patches { Edit }
 import ./places { Place }
 import ./planning { Placement }
+import ./spans { Span }
 import ./tags
 import ./targets { Target }
 import ./tracing { Fate }
@@ -106,7 +107,7 @@ pub fn Layout.mend(self, page: Move, contents: [u8]) -> Mending {
         doubts.push(Doubt { page: page.to, line, target: system.decode_file_name(written) })
       }
       :reroute(steps) => edits.push(Edit {
-        span: tags.Span { ..span, end: span.start + target.size },
+        span: Span { ..span, end: span.start + target.size },
         replacement: target.respell(steps),
       })
     }

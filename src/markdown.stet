@@ -1,9 +1,10 @@
 // Finds the targets of a Markdown page's inline links, images, definitions and tags.
-import ./paragraphs { run_size }
+import ./chars { punctuation, run_size, whitespace }
+import ./paragraphs
 import ./raw_html { Enclosure }
-import ./tags { Span, whitespace }
+import ./spans { Span, add_target }
+import ./tags
 
-pub const punctuation = ascii_set_where(c => c is '!'..='/' | ':'..='@' | '['..='`' | '{'..='~')
 const blank = ascii_set(" \t")
 
 // Returns the targets of a whole page, in order.
@@ -40,7 +41,7 @@ fn without_overlaps(take spans: List<Span>) -> List<Span> {
 fn read_paragraph(text: [u8], start: Size, edit found: List<Span>) {
   var at = start
   while definition(text, at) is some(ending) {
-    tags.add_target(text, ending.target, edit found)
+    add_target(text, ending.target, edit found)
     at = text.skip(ending.end, whitespace)
   }
 
@@ -64,7 +65,7 @@ fn read_inlines(text: [u8], start: Size, edit found: List<Span>) {
       }
       '[' => {
         if begins_line(text, at) and definition(text, at) is some(ending) {
-          tags.add_target(text, ending.target, edit found)
+          add_target(text, ending.target, edit found)
         }
 
         brackets.push(Bracket { at, is_image: false })
@@ -75,7 +76,7 @@ fn read_inlines(text: [u8], start: Size, edit found: List<Span>) {
         opening = brackets.pop() else continue
         if opening.at < last_link and not opening.is_image { continue }  // Links don't nest.
         ending = inline_ending(text, at) else continue
-        tags.add_target(text, ending.target, edit found)
+        add_target(text, ending.target, edit found)
         if not opening.is_image { last_link = at }
         at = ending.end
       }
@@ -102,7 +103,7 @@ fn read_angled(text: [u8], start: Size, edit searches: Searches, edit found: Lis
     searches.unclosed.add(kind)
   }
 
-  if raw_html.tag_end(text, start) is some(end) {
+  if raw_html.strict_tag_end(text, start) is some(end) {
     _ = tags.read_tag(text[..end], start, edit found)
     return end
   }

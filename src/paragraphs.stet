@@ -1,10 +1,10 @@
 // Cuts a Markdown page into the stretches of text that a link or a code span can't reach out of,
 // and leaves out its fenced blocks. The blocks are CommonMark's, but indented code is read too.
+import ./chars { line_ends, run_size }
 import ./raw_html { HtmlBlock }
-import ./tags { Span }
+import ./spans { Span }
 
 const byte_order_mark = "\u{feff}"
-const line_ends = ascii_set("\r\n")
 const digits = ascii_set("0123456789")
 
 // A line that's indented this far begins no block but indented code.
@@ -265,9 +265,4 @@ fn Fence.opened_by(text: [u8]) -> Fence? {
 fn Fence.is_closed_by(self, line: Line, margin: Size = 0) -> Bool {
   text = line.text().trim_end()
   run_size(text, @mark) == text.size and text.size >= @marks and line.indent() - margin <= @deepest
-}
-
-// Returns how many times `mark` is repeated at the start of the text.
-pub fn run_size(text: [u8], mark: u8) -> Size {
-  text.find_where(byte => byte != mark) else text.size
 }

@@ -1,6 +1,6 @@
 // Writes what `patch -p1` needs to change one page.
 import system
-import ./tags { Span }
+import ./spans { Span }
 
 pub data Edit { span: Span, replacement: Text }
 

@@ -1,13 +1,12 @@
 // Tells what CommonMark takes for HTML, or for an autolink, in a Markdown page.
-import ./tags { whitespace }
+import ./chars { scheme_chars, whitespace }
 
 const tag_name_chars = ascii_set_where(c => c.is_letter() or c.is_digit() or c == '-')
 
 const attribute_chars =
   ascii_set_where(c => c.is_letter() or c.is_digit() or c is '_' | ':' | '.' | '-')
 
-const bare_value_ends = ascii_set(" \t\r\n\u{c}\"'=<>`")
-const scheme_chars = ascii_set_where(c => c.is_letter() or c.is_digit() or c is '+' | '-' | '.')
+const strict_value_ends = ascii_set(" \t\r\n\u{c}\"'=<>`")
 const autolink_ends = ascii_set_where(c => c <= ' ' or c is '<' | '>' | 0x7f)
 
 const mailbox_chars =
@@ -54,7 +53,11 @@ pub fn HtmlBlock.opened_by(line: [u8], is_in_paragraph: Bool) -> HtmlBlock? {
   if (ends_name or rest.starts_with("/>")) and is_among(name, block_names) { return :markup }
 
   // Any other tag has to be alone on its line, and can't interrupt a paragraph.
-  if not is_in_paragraph and tag_end(line, 0) == line.trim_end().size { :markup } else { none }
+  if not is_in_paragraph and strict_tag_end(line, 0) == line.trim_end().size {
+    :markup
+  } else {
+    none
+  }
 }
 
 pub fn HtmlBlock.is_closed_by(self, line: [u8]) -> Bool {
@@ -69,8 +72,9 @@ fn is_among(name: [u8], names: [Text]) -> Bool {
   names.any(other => name.equals_no_case_ascii(other))
 }
 
-// Returns where the tag whose `<` is at `start` ends, if it's well formed.
-pub fn tag_end(text: [u8], start: Size) -> Size? {
+// Returns where the tag whose `<` is at `start` ends, if it's well formed. Unlike `tags.read_tag`,
+// this has to be as strict as CommonMark, since a tag hides the Markdown inside it.
+pub fn strict_tag_end(text: [u8], start: Size) -> Size? {
   is_closing = text.get(start + 1) == '/'
   var at = start + 1 + Int(is_closing)
   if not (try text.get(at)).is_letter() { return none }
@@ -95,7 +99,7 @@ fn attribute_end(text: [u8], start: Size) -> Size? {
   value = text.skip(sign + 1, whitespace)
   quote = try text.get(value)
   if quote is '"' | '\'' { return value + 2 + (try text[value + 1..].find(quote)) }
-  size = text[value..].find_in_or_end(bare_value_ends)
+  size = text[value..].find_in_or_end(strict_value_ends)
   if size > 0 { value + size } else { none }
 }
 

@@ -1,13 +1,14 @@
-// Finds the `href` and `src` values in HTML tags. A page is bytes, since its encoding is unknown.
-
-// Where something is written in a page.
-pub data Span { start: Size, end: Size }
-
-pub const whitespace = ascii_set(" \t\r\n\u{c}")
+// Finds the `href` and `src` values in HTML tags. It's as lenient as a browser, so that a sloppy
+// tag or a template's still has its links mended. What Markdown takes for a tag is in
+// raw_html.stet.
+import ./chars { whitespace }
+import ./spans { Span, add_target }
 
 // Brackets and backticks end a name too, so that a stray `<` can't swallow the Markdown after it.
 const name_ends = ascii_set(" \t\r\n\u{c}<>=/\"'[]`")
-const bare_value_ends = ascii_set(" \t\r\n\u{c}<>")
+
+// Here a value without quotes may have quotes, `=` and backticks in it.
+const lenient_value_ends = ascii_set(" \t\r\n\u{c}<>")
 
 // Returns the targets from `start` to the end of the page, in order.
 pub fn targets(page: [u8], start: Size = 0) -> List<Span> {
@@ -38,18 +39,9 @@ pub fn read_tag(text: [u8], start: Size, edit found: List<Span>) -> Size {
 
       at += size + 2
     } else {
-      at = end_of(text, at, bare_value_ends)
+      at = end_of(text, at, lenient_value_ends)
     }
   }
-}
-
-// As in a browser, the whitespace around a target isn't part of it. One that's broken over several
-// lines is left out.
-pub fn add_target(text: [u8], written: Span, edit found: List<Span>) {
-  start = text[..written.end].skip(written.start, whitespace)
-  target = text[start..written.end].trim_end_chars(whitespace)
-  if target.is_empty() or target.has('\n') or target.has('\r') { return }
-  found.push(Span { start, end: start + target.size })
 }
 
 fn end_of(text: [u8], start: Size, ends: AsciiSet) -> Size {

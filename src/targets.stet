@@ -1,13 +1,11 @@
 // How a link's target is spelled.
 import html
 import system
-import ./markdown
+import ./chars { punctuation, scheme_chars }
 import ./places
 
 const unescaped =
   ascii_set_where(c => c.is_letter() or c.is_digit() or c is '-' | '.' | '_' | '~' | '/')
-
-const scheme_chars = ascii_set_where(c => c.is_letter() or c.is_digit() or c is '+' | '-' | '.')
 
 // A relative path, which takes the first `size` bytes of its target. The rest is the query and the
 // fragment.
@@ -30,9 +28,7 @@ pub fn read(written: [u8], is_markdown: Bool) -> Target? {
 
 // Returns what the start of a target stands for, as `&amp;` does for `&`, and how long that is.
 fn first_character(written: [u8], is_markdown: Bool) -> (List<u8>, Size) {
-  if is_markdown and written is ['\\', next, ..] and markdown.punctuation.has(next) {
-    return ([next], 2)
-  }
+  if is_markdown and written is ['\\', next, ..] and punctuation.has(next) { return ([next], 2) }
 
   if written[0] == '&'
       and html.parse_reference(written[1..], in_attribute: true) is some((text, size))

@@ -1,8 +1,7 @@
 // Reads the title of a page of the original.
 import html
 import system
-
-const line_ends = ascii_set("\r\n")
+import ./chars { line_ends }
 
 // Spacing doesn't count, and a blank title is none.
 pub fn of(path: Str, contents: [u8]) -> Text? {
