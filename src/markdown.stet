@@ -1,7 +1,7 @@
 // Finds the targets of a Markdown page's inline links, images, definitions and tags.
 import ./chars { punctuation, run_size, whitespace }
-import ./paragraphs
-import ./raw_html { Enclosure }
+import ./markdown/blocks { Blocks }
+import ./markdown/raw_html { Enclosure }
 import ./spans { Span, add_target }
 import ./tags
 
@@ -9,17 +9,17 @@ const blank = ascii_set(" \t")
 
 // Returns the targets of a whole page, in order.
 pub fn targets(page: [u8]) -> List<Span> {
-  blocks = paragraphs.of(page)
+  blocks = Blocks(page)
   var found = List<Span>()
 
   // CommonMark has no tables, but where there are any, each row is read by itself.
-  for paragraph in blocks.paragraphs + blocks.rows {
-    read_paragraph(blocks.text[..paragraph.end], paragraph.start, edit found)
+  for text in blocks.texts + blocks.rows {
+    read_block(blocks.page[..text.end], text.start, edit found)
   }
 
   // Nothing is code or an escape in a block of HTML.
   for block in blocks.html {
-    found.append(tags.targets(blocks.text[..block.end], block.start))
+    found.append(tags.targets(blocks.page[..block.end], block.start))
   }
 
   without_overlaps(found)
@@ -37,8 +37,8 @@ fn without_overlaps(take spans: List<Span>) -> List<Span> {
   kept.reversed()
 }
 
-// The paragraph runs from `start` to the end of the text, and may begin with definitions.
-fn read_paragraph(text: [u8], start: Size, edit found: List<Span>) {
+// The block runs from `start` to the end of the text, and may begin with definitions.
+fn read_block(text: [u8], start: Size, edit found: List<Span>) {
   var at = start
   while definition(text, at) is some(ending) {
     add_target(text, ending.target, edit found)

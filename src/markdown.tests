@@ -146,7 +146,7 @@ table LineEnd | text: Str {
 }
 
 type Containers = List<Container> where it.size <= 3
-type Blocks = List<Block> where 1 <= it.size <= 3
+type BlockList = List<Block> where 1 <= it.size <= 3
 
 // The first line of a list item is text, so that its bullet can't be read as anything else.
 fn Container.around(self, text: Str) -> Text {
@@ -154,7 +154,7 @@ fn Container.around(self, text: Str) -> Text {
 }
 
 test "whatever the blocks and however they're nested, the links are those that CommonMark shows" (
-  sections: List<(Containers, Blocks)>,
+  sections: List<(Containers, BlockList)>,
   line_end: LineEnd,
 ) {
   var drawn = ""

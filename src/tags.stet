@@ -1,6 +1,6 @@
 // Finds the `href` and `src` values in HTML tags. It's as lenient as a browser, so that a sloppy
 // tag or a template's still has its links mended. What Markdown takes for a tag is in
-// raw_html.stet.
+// markdown/raw_html.stet.
 import ./chars { whitespace }
 import ./spans { Span, add_target }
 

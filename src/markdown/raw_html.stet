@@ -1,5 +1,5 @@
 // Tells what CommonMark takes for HTML, or for an autolink, in a Markdown page.
-import ./chars { scheme_chars, whitespace }
+import ../chars { scheme_chars, whitespace }
 
 const tag_name_chars = ascii_set_where(c => c.is_letter() or c.is_digit() or c == '-')
 

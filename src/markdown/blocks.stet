@@ -1,8 +1,8 @@
 // Cuts a Markdown page into the stretches of text that a link or a code span can't reach out of,
 // and leaves out its fenced blocks. The blocks are CommonMark's, but indented code is read too.
-import ./chars { line_ends, run_size }
+import ../chars { line_ends, run_size }
 import ./raw_html { HtmlBlock }
-import ./spans { Span }
+import ../spans { Span }
 
 const byte_order_mark = "\u{feff}"
 const digits = ascii_set("0123456789")
@@ -10,18 +10,19 @@ const digits = ascii_set("0123456789")
 // A line that's indented this far begins no block but indented code.
 const code_indent = 4
 
-// `text` is the page with a space for each `>` of a block quote, so a span is the same in both.
-// A heading counts as a paragraph, and so does each block of `html`. None includes the margin of
-// its first line. `rows` are those of their lines that may be a table's.
 pub data Blocks {
-  text: List<u8>,
-  paragraphs: List<Span> = [],
+  // The page with a space for each `>` of a block quote, so that a span is the same in both.
+  page: List<u8>,
+  // Each paragraph, heading and block of HTML, without the margin of its first line.
+  texts: List<Span> = [],
+  // Those of the texts that are HTML.
   html: List<Span> = [],
+  // Those of the texts' lines that may be a table's.
   rows: List<Span> = [],
 }
 
-pub fn of(page: [u8]) -> Blocks {
-  var reader = Reader { blocks: Blocks { text: page } }
+pub fn Blocks.new(page: [u8]) -> Blocks {
+  var reader = Reader { blocks: Blocks { page } }
   var start = if page.starts_with(byte_order_mark) { byte_order_mark.size } else { 0 }
   while start < page.size {
     end = start + page[start..].find_in_or_end(line_ends)
@@ -78,7 +79,7 @@ fn Reader.read_line(edit self, take line: Line) {
   @is_item_empty = line.is_blank() and @containers.last() is some(:item(_))
   if opening is :leaf(leaf) { @leaf = leaf }
   if opening is :heading | :leaf(:paragraph | :html(_)) {
-    @blocks.paragraphs.push(line.span())
+    @blocks.texts.push(line.span())
     if @leaf is :html(_) { @blocks.html.push(line.span()) }
     @add_text(line)
   }
@@ -95,7 +96,7 @@ fn Reader.enter_containers(edit self, edit line: Line) -> Size {
 
     match @containers[depth] {
       :quote if line.indent() < code_indent and line.text().starts_with(">") => {
-        @blocks.text[line.at] = ' '
+        @blocks.page[line.at] = ' '
         line.enter_quote()
         quotes += 1
       }
@@ -129,9 +130,9 @@ fn Reader.continue_paragraph(edit self, line: Line) {
   }
 }
 
-// Extends the last paragraph to the end of this line.
+// Extends the last text to the end of this line.
 fn Reader.add_text(edit self, line: Line) {
-  @blocks.paragraphs[@blocks.paragraphs.size - 1].end = line.span().end
+  @blocks.texts[@blocks.texts.size - 1].end = line.span().end
   if line.text().starts_with("|") { @blocks.rows.push(line.span()) }
   if @leaf is :html(block) {
     @blocks.html[@blocks.html.size - 1].end = line.span().end

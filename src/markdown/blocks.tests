@@ -1,5 +1,5 @@
 fn found_in(page: Str) -> Text {
-  of(page).paragraphs.map(span => page.bytes[span.start..span.end].utf8_lossy()).join(";")
+  Blocks(page).texts.map(span => page.bytes[span.start..span.end].utf8_lossy()).join(";")
 }
 
 test found_in {
@@ -41,7 +41,7 @@ test "a fence that's too deep to interrupt a paragraph still ends where it seems
 
 test "deep nesting takes no longer than any other" {
   (items, lines) = ("> " + "- ".repeat(50_000), each("\n>", "\na").repeat(50_000))
-  expect of("{items}a -{lines}").paragraphs.size == 1
+  expect Blocks("{items}a -{lines}").texts.size == 1
 }
 
 test "a fence has three marks, and isn't a code span" {
