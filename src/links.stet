@@ -1,5 +1,6 @@
 // Decides what becomes of each link in a page, once the files have moved.
 import system
+import ./formats { Format }
 import ./markdown
 import ./names { Move }
 import ./patches { Edit }
@@ -91,14 +92,18 @@ pub data Doubt { page: Text, line: Int, target: Text }
 // `count` is how many links the patch mends.
 pub data Mending { patch: List<u8> = [], count: Int = 0, doubts: List<Doubt> = [] }
 
-pub fn Layout.mend(self, page: Move, contents: [u8]) -> Mending {
-  is_markdown = page.from.ends_with(".md")
+pub fn Layout.mend(self, page: Move, format: Format, contents: [u8]) -> Mending {
+  found = match format {
+    :markdown => markdown.targets(contents)
+    :html => tags.targets(contents)
+  }
+
   old_folder = places.split(names.parent(page.from))
   new_folder = places.split(names.parent(page.to))
   var edits = List<Edit>(), doubts = List<Doubt>(), line = 1, counted = 0
-  for span in if is_markdown { markdown.targets(contents) } else { tags.targets(contents) } {
+  for span in found {
     written = contents[span.start..span.end]
-    target = targets.read(written, is_markdown) else continue
+    target = targets.read(written, format) else continue
     match @judge(old_folder, new_folder, target) {
       :leave => {}
       :ask => {

@@ -20,7 +20,7 @@ fn mended(target: Str) -> Text {
     ["index", "g/p.md", "g/a", "g/b", "g/gone", "g/img/shot", "g/later/"],
   )
 
-  mending = layout.mend(Move { from: "g/p.md", to: "x/y/p.md" }, "[]({target})\n")
+  mending = layout.mend(Move { from: "g/p.md", to: "x/y/p.md" }, :markdown, "[]({target})\n")
   if mending.doubts is [doubt] { return "?{doubt.target}" }
   patched("[]({target})", mending).trim_prefix("[](").trim_suffix(")")
 }
@@ -106,7 +106,7 @@ test "whatever the story, each link leads where its file went, or is listed" (
       expected.add("<a href='{wanted}#f'>{link}</a> ")
     }
 
-    mending = layout.mend(Move { from, to }, "{page}\n")
+    mending = layout.mend(Move { from, to }, :html, "{page}\n")
     expect patched(page, mending) == expected
     expect mending.count == count and mending.doubts == doubts
   }

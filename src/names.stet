@@ -111,5 +111,3 @@ pub fn nearest_folder(path: Str, is_wanted: fn(Str) -> Bool) -> Str {
 
   folder
 }
-
-pub fn is_page(path: Str) -> Bool { path.ends_with(".md") or path.ends_with(".html") }

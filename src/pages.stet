@@ -2,10 +2,14 @@
 import cores
 import io
 import system { FileKind }
+import ./formats { Format }
 import ./links { Layout, Mending }
 import ./names { Move }
 import ./planning { Placement }
 import ./tracing { Reorganization }
+
+// A page's format goes by its old name, since its contents aren't converted.
+data Page { format: Format, move: Move }
 
 // Returns what to mend, and a warning for each page that can't be read. `kinds` has the kind of
 // everything in the translation.
@@ -19,9 +23,12 @@ pub fn mend_links(
   files = placements.filter(entry => kinds.get(entry.from) is some(kind) and kind is not :folder)
   layout = Layout(io.real_path(top_path), files, change.fates)
   pages = files
-    .filter(file => kinds[file.from] is :file and names.is_page(file.from))
-    .filter_map(file => Move { from: file.from, to: try file.destination() })
-    .sorted_by(page => system.raw_name_bytes(page.to))
+    .filter(file => kinds[file.from] is :file)
+    .filter_map(file => Page {
+      format: try formats.of(file.from),
+      move: Move { from: file.from, to: try file.destination() },
+    })
+    .sorted_by(page => system.raw_name_bytes(page.move.to))
 
   var all = Mending {}, warnings = List<Text>()
   for at, reading in cores.map(pages, page => read_page(top, layout, page)) {
@@ -32,7 +39,7 @@ pub fn mend_links(
         all.doubts.extend(mending.doubts)
       }
       :unreadable(reason) =>
-        warnings.push("the links in {pages[at].from} weren't checked: {reason}")
+        warnings.push("the links in {pages[at].move.from} weren't checked: {reason}")
     }
   }
 
@@ -41,8 +48,8 @@ pub fn mend_links(
 
 type Reading = read(Mending) | unreadable(reason: Text)
 
-fn read_page(top: io.Folder, layout: Layout, page: Move) -> Reading {
-  contents = top.read(page.from) catch e { return :unreadable("{e}") }
+fn read_page(top: io.Folder, layout: Layout, page: Page) -> Reading {
+  contents = top.read(page.move.from) catch e { return :unreadable("{e}") }
   if contents is [0xff, 0xfe, ..] | [0xfe, 0xff, ..] { return :unreadable("it's in UTF-16") }
-  :read(layout.mend(page, contents))
+  :read(layout.mend(page.move, page.format, contents))
 }

@@ -2,6 +2,7 @@
 import html
 import system
 import ./chars { punctuation, scheme_chars }
+import ./formats { Format }
 import ./places
 
 const unescaped =
@@ -12,10 +13,10 @@ const unescaped =
 pub data Target { steps: List<Text>, size: Size }
 
 // Returns none for a URL, and for a target that begins with `/`, `?` or `#`.
-pub fn read(written: [u8], is_markdown: Bool) -> Target? {
+pub fn read(written: [u8], format: Format) -> Target? {
   var path = List<u8>(), size = 0
   while size < written.size {
-    (meaning, spelling) = first_character(written[size..], is_markdown)
+    (meaning, spelling) = first_character(written[size..], format)
     if meaning is ['?'] | ['#'] { break }
     path.extend(meaning)
     size += spelling
@@ -27,8 +28,10 @@ pub fn read(written: [u8], is_markdown: Bool) -> Target? {
 }
 
 // Returns what the start of a target stands for, as `&amp;` does for `&`, and how long that is.
-fn first_character(written: [u8], is_markdown: Bool) -> (List<u8>, Size) {
-  if is_markdown and written is ['\\', next, ..] and punctuation.has(next) { return ([next], 2) }
+fn first_character(written: [u8], format: Format) -> (List<u8>, Size) {
+  if format is :markdown and written is ['\\', next, ..] and punctuation.has(next) {
+    return ([next], 2)
+  }
 
   if written[0] == '&'
       and html.parse_reference(written[1..], in_attribute: true) is some((text, size))

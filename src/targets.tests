@@ -1,23 +1,23 @@
 // Shows the path, and then what's kept as it is.
-fn parts(written: Str, is_markdown: Bool) -> Text? {
-  target = try read(written, is_markdown)
+fn parts(written: Str, format: Format) -> Text? {
+  target = try read(written, format)
   "{target.steps.join("/")}|{written[target.size..]}"
 }
 
 test parts {
-  "../key%20map.md?v=2#k", true          => "../key map.md|?v=2#k"
-  "a%23%3f+%C3%B1#b?c", true             => "a#?+ñ|#b?c"
-  "100%.md", true                        => "100%.md|"
-  "./a:b", true                          => "./a:b|"
-  "a%3Ab", true                          => "a:b|"
-  `a\_\(b\c`, true                       => `a_(b\c|`
-  `a\_b`, false                          => `a\_b|`
-  "Q&amp;A&#241;&copy.md?a&amp;b", false => "Q&Añ&copy.md|?a&amp;b"
+  "../key%20map.md?v=2#k", :markdown     => "../key map.md|?v=2#k"
+  "a%23%3f+%C3%B1#b?c", :markdown        => "a#?+ñ|#b?c"
+  "100%.md", :markdown                   => "100%.md|"
+  "./a:b", :markdown                     => "./a:b|"
+  "a%3Ab", :markdown                     => "a:b|"
+  `a\_\(b\c`, :markdown                  => `a_(b\c|`
+  `a\_b`, :html                          => `a\_b|`
+  "Q&amp;A&#241;&copy.md?a&amp;b", :html => "Q&Añ&copy.md|?a&amp;b"
 }
 
 test "only a relative path is read" {
   written = each("https://a/b", "mailto:a", "x-y+1:a", "//a/b", "/a", "%2Fa", "#a", "?a", "")
-  expect read(written, is_markdown: true) is none
+  expect read(written, :markdown) is none
 }
 
 expect Target { steps: ["a"], size: 1 }.respell(["..", "a-._~ (ñ):%#"])
@@ -25,8 +25,8 @@ expect Target { steps: ["a"], size: 1 }.respell(["..", "a-._~ (ñ):%#"])
 
 expect Target { steps: ["..", ""], size: 3 }.respell(["..", ".."]) == "../../"
 
-test "any name reads back as it was spelled" (name: List<u8>, is_markdown: Bool) {
+test "any name reads back as it was spelled" (name: List<u8>, format: Format) {
   steps = system.decode_file_name(concat(["a", name])).split('/').map(step => "{step}")
   written = Target { steps: ["a"], size: 1 }.respell(steps)
-  expect read("{written}#b", is_markdown) == Target { steps, size: written.size }
+  expect read("{written}#b", format) == Target { steps, size: written.size }
 }

@@ -2,16 +2,14 @@
 import html
 import system
 import ./chars { line_ends }
+import ./formats
 
 // Spacing doesn't count, and a blank title is none.
 pub fn of(path: Str, contents: [u8]) -> Text? {
   page = system.decode_file_name(contents)  // This keeps apart the bytes that aren't UTF-8.
-  written = if path.ends_with(".md") {
-    try first_heading(page)
-  } else if path.ends_with(".html") {
-    try title_element(page)
-  } else {
-    return none
+  written = match try formats.of(path) {
+    :markdown => try first_heading(page)
+    :html => try title_element(page)
   }
 
   if written.is_blank() { none } else { written.words().list().join(" ") }

@@ -4,6 +4,7 @@ import file_details
 import io
 import system { FileKind }
 import ./fingerprints { Fingerprint, Fingerprinter }
+import ./formats
 import ./legs { Access }
 import ./manuals { Manual }
 import ./names
@@ -31,7 +32,7 @@ pub fn read_original(path: Path) -> Manual {
 
 // Only a page has a title, and no other file has to fit in memory.
 fn examine(top: io.Folder, entry: io.Entry) -> (Fingerprint, Text?) {
-  if entry.stat.kind is not :file or not names.is_page(entry.name) {
+  if entry.stat.kind is not :file or formats.of(entry.name) is none {
     return (fingerprint(top, entry), none)
   }
 
