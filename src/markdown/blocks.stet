@@ -60,9 +60,10 @@ fn Reader.read_line(edit self, take line: Line) {
   if not line.is_blank() { @open_blocks(line, opening) }
 }
 
-// Opens the containers that a line begins with, and then its leaf. `opening` is the first of them.
-fn Reader.open_blocks(edit self, take line: Line, take opening: Opening) {
+// Opens the containers that a line begins with, and then its leaf.
+fn Reader.open_blocks(edit self, take line: Line, first: Opening) {
   unclosed = @deep_fence.hand_over()
+  var opening = first
   while opening is :container(container) {
     @open(container, edit line)
     if container is :indented_code and unclosed is some(fence) { return @skip_fenced(line, fence) }
