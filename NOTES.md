@@ -21,10 +21,11 @@ None.
 ## Other rules
 Tracing
 - Apart from rules 7 and 8, contents outrank names. An edited page is recognized if one new file has half of its three-word phrases. Phrases that several old pages shared, such as a footer, count for less. A file with a NUL byte only matches exactly.
-- A page is split if a fifth of its text left for other pages, even if its path is still in use. If no page has half of it, the one with the most counts as another page unless it stands where the folder went, or at the old path. One-page editions, in either version, are left out when looking for a split. Any other old page that also holds the text doesn't hide a split as long as some page has half of it.
+- A page is split if a fifth of its text left for other pages, even if its path is still in use. If no page has half of it, the one with the most counts as another page unless it stands where the folder went, or at the old path. Another old page that also holds the text doesn't hide a split as long as some page has half of it.
+- One-page editions, in either version, are left out when looking for a split, and only then. A file is taken for one if it has more than half of its version's text, including other pages', and shorter files have four fifths of what it has of the page.
 - A file that's unchanged in its place stays, however many copies were made of it, unless it had an identical twin before. One that was edited there, and also copied, goes with its folder, and counts towards the folder's staying.
-- For rule 7, a page is recognized at its own path by the same half of its phrases, however short it is, and even if the file there is now a copy of another page. An exact copy at a path that the rule protects doesn't count, so three versions that each catch up with the next all stay. A protected page that's neither traced elsewhere nor split stays, if no other page takes its path. One that catches up with a page that was split earlier is split too.
-- For rule 8, a title's spacing doesn't count, and HTML's `&amp;` and the like are decoded. A blank title is none, and a page needs at least one phrase. Such a page isn't listed as matched by name only. A page whose text only went to such a page is held as merged into it.
+- For rule 7, a page is recognized at its own path by the same half of its phrases, however short it is, and even if the file there is now a copy of another page. An exact copy at a path that the rule protects doesn't count, so three versions that each catch up with the next all stay. An exact swap, or a release made by renaming folders, is still followed. A protected page that's neither traced elsewhere nor split stays, if no other page takes its path. One that catches up with a page that was split earlier is split too.
+- For rule 8, a title is the rest of the first line that begins with `# ` in `.md`, or the text of the first `<title>` in `.html`. Its spacing doesn't count, and HTML's `&amp;` and the like are decoded. A blank title is none, and a page needs at least one phrase. Such a page isn't listed as matched by name only. A page whose text only went to such a page is held as merged into it.
 - Identical files are told apart by their folders' moves, and then by how their paths end. An empty file is only matched by its path.
 - A file of which less than a fifth is found in new or edited files counts as rewritten if an unexplained new file stands where its folder went, or at its old path. Smaller pages that the file took in don't explain it. Otherwise it was dropped.
 - Of merged pages, the one that gave the most text follows, and the others are gathered for review. In a merge of equals, only a page that kept its place follows.
@@ -43,9 +44,9 @@ Extras
 `--put`
 - It also moves an extra that would have stayed, such as a hidden one at the top. The extras that stay because of that one still do.
 - FROM may be a symbolic link or a pipe, but not an empty folder, a repository's folder or anything in one, or a file in `_review`.
-- `./` and doubled slashes are ignored in FROM and TO. A TO that begins with `/`, has a `..`, or ends in `/` or `/.` is a wrong command line.
-- If TO clashes with a page, with any path of the new original, with another extra's place, or with `_review` or `.follow`, the file is held and the rest of the job goes on. A `--put` doesn't outrank an extra that's carried to the same place: both are held.
-- One that comes after the job is finished changes nothing. The command succeeds without looking for FROM, and warns of each `--put` that the job wasn't given.
+- `./` and doubled slashes are ignored in FROM and TO. A TO that has a `..` anywhere, or ends in `/.`, is a wrong command line.
+- If TO clashes with `_review` or `.follow`, the file is held as for any taken place, and the rest of the job goes on. A `--put` doesn't outrank an extra that's carried to the same place: both are held.
+- Once the job is finished, the command succeeds without looking for FROM.
 - It holds for one job. In the next, the file is an extra like any other.
 
 The report
@@ -57,24 +58,23 @@ The report
 Links
 - A file's old name makes it a page, since its contents aren't converted. So `a.md` is read as Markdown even if it becomes `a.rst`, and `a.txt` isn't read even if it becomes `a.md`.
 - `href` and `src` count in any case, but only as whole names inside a tag. Tags in comments and scripts count too.
-- Markdown is read as CommonMark has it, and some more links are found. Indented code is read as Markdown, so a fenced block in it is skipped. A block of HTML is read both for its tags and as one paragraph. A line that begins with `|` is also read by itself, as a table's row. A definition may follow a line of text. A line that begins with `3.` and lacks its quote's `>` or its item's indent starts a list, as in most readers, so a link can't wrap there.
+- Some links are found that CommonMark doesn't show. Indented code is read as Markdown, so a fenced block in it is skipped. A block of HTML is read both for its tags and as one paragraph. A line that begins with `|` is also read by itself, as a table's row. A definition may follow a line of text. A line that begins with `3.` and lacks its quote's `>` or its item's indent starts a list, as in most readers, so a link can't wrap there.
 - A target is read as its page would show it, so `&amp;` and Markdown's `\_` stand for one character. A `%` that begins no escape stands for itself. The `<` and `>` around a target aren't part of it.
-- Targets are followed by their names, as a browser does, and never through a symbolic link. One that names a symbolic link follows it as it would any file.
+- A target that names a symbolic link follows it as it would any file.
 - A target that climbs out of the translation and comes back in, by the folder's real name, names a file of the translation. A place outside needn't exist, and may be a folder, which keeps its last slash.
 - A link into `_review` or `.follow` counts as leading nowhere, even if an earlier job left a file there.
 - Lines are numbered as `patch` does, by their line feeds.
-- A page in UTF-16 counts as one that can't be read. A page that couldn't be read when the job began stays out of its patch, and `links` repeats the warning.
+- A page that couldn't be read when the job began stays out of its patch, and `links` repeats the warning.
 - In the patch, a name with a space, a quote, a backslash, a control character or bytes that aren't UTF-8 is quoted as in C.
-- Any later job replaces the saved patch, even one that moves nothing.
+- Even a later job that moves nothing replaces the saved patch.
 
 The disk
-- The translation is rearranged in place.
 - Symbolic links are moved and never followed. Pipes and empty folders are carried like files, and a folder that the moves leave empty is removed.
 - `.git`, `.hg` and `.svn` are ignored in the original, and are each one extra in the translation. `_review` and `.follow` are ignored at the top of every tree.
 - A new folder gets the owner, where the user may set it, and the mode of the folder that it stands for, with full access for its owner. If it stands for several, it gets the first one's owner, and only the permissions that they all give. ACLs and attributes of folders aren't copied. A folder that already exists keeps its own. `.follow` and `_review` stand for the top, but the journal and the reports get the user's usual mode.
 - Nothing moves if the translation and an original are inside one another, if a folder that gains or loses a name is read-only or on another disk, or if a name in a TO is too long for the disk.
 - A second run waits for the first.
-- While a job is unfinished, all commands use its saved plan and say so, whichever originals they're given. But one with a `--put` that the job wasn't given is refused. A file that someone has removed meanwhile is reported and skipped. One that's in the way stops the job until a person moves it.
+- While a job is unfinished, all commands use its saved plan and say so, whichever originals they're given. A file that someone has removed meanwhile is reported and skipped. One that's in the way stops the job until a person moves it.
 - After a job, the same AFTER moves nothing, and counts as already followed. But if BEFORE isn't that job's, and the translation has a file at a path where BEFORE has one and AFTER doesn't, all commands fail and name the first in byte order as left behind. An older journal may lack that job's BEFORE, so with one, a command that only drops pages passes for the last command.
 - If a reorganization was followed by hand and the authors then revert it, nothing moves until `.follow/` is removed.
 - A job counts even if it only moves or drops pages that aren't translated. Until one has moved or dropped something, in the original or the translation, no `.follow/` is made.
